@@ -1,0 +1,15 @@
+# Notes
+
+## Open questions
+- **Do the arrows on an approach bind the driver?** Countries differ. Here they do, for the first lap: an exit that her entry lane's arrows don't show is out of reach until she has been around once. An instructor who means them as advice can write `any` for the lane.
+- **Should a missing or misleading signal be marked?** The spec says that moves are judged only by markings and priorities, so it isn't. A signal only changes what other drivers do.
+- **What if her lane has to leave before she can go around again?** She follows it off the roundabout, and the drive ends at another exit. That isn't a fault.
+
+## Rules that must always hold
+1. The third exit is the third way out that I come to after my entry. A road that only leads in isn't counted, and my own road comes last.
+2. I'm told that my exit is out of reach on this lap exactly when the markings leave me no way to it.
+3. The review takes me back to the move that lost my exit: before it there was a way, and after it there was none.
+4. Going around again is never marked unsafe.
+5. I'm marked only for breaking this junction's markings or priorities, whichever exit I was asked to take.
+6. Other drivers can't read my mind. They see where my car is and how it signals, and never where I'm going.
+7. Nothing moves while I think, and two cars are never in the same place.
