@@ -1,0 +1,99 @@
+// A roundabout's roads, lanes, markings and priorities, and how its exits are counted.
+//
+// Nothing here depends on the side that traffic drives on. Hours go the way that the traffic does,
+// and lanes are counted from the kerb, so one side's junction is the mirror image of the other's.
+
+pub const max_lanes = 4
+
+// A place around the island, in twelfths of a lap.
+pub type Hour = Int where 0 <= it < 12
+
+// Lane 0 is beside the kerb, which on the ring makes it the outer lane.
+pub type Lane = Int where 0 <= it < max_lanes
+pub type LaneCount = Int where 0 <= it <= max_lanes
+
+pub type Side = left | right
+
+// Who goes first where a road joins the ring. `stop` is `ring` with a stop line.
+pub type Priority = ring | stop | entering
+
+pub data Road {
+  name: Text,
+  // For each approach lane, the numbers of the exits that its arrows show. A road that only leads
+  // out has no approach lanes. Approach lane n leads into ring lane n.
+  arrows: List<List<Int>>,
+  // The lines between the approach lanes are solid for this many lengths before the ring.
+  solid_lengths: Size = 0,
+  priority: Priority = :ring,
+  // How many ring lanes may leave here, counting from the outer one, and how many of those have to.
+  exit_lanes: LaneCount = 1,
+  exit_only_lanes: LaneCount = 0,
+}
+
+pub data Junction {
+  name: Text,
+  about: Text = "",
+  side: Side,
+  lanes: LaneCount,
+  roads: [Road?; 12],
+  // `solid[hour][lane]` is the line on the island's side of a lane, from that hour to the next.
+  solid: [[Bool; max_lanes]; 12],
+}
+
+pub fn hour_after(hour: Hour, hours: Int) -> Hour { (hour + hours.floor_mod(12)) % 12 }
+
+// Converts between an hour and its place on a clock face seen from above, in either direction.
+// Traffic that keeps left goes clockwise.
+pub fn Side.clock_hour(self, hour: Hour) -> Hour {
+  match self {
+    :left => hour
+    :right => (12 - hour) % 12
+  }
+}
+
+pub fn Side.opposite(self) -> Side {
+  if self is :left { :right } else { :left }
+}
+
+pub fn Junction.road(self, hour: Hour) -> read Road {
+  @roads[hour] else panic("no road joins at this hour")
+}
+
+pub fn Junction.entry_lanes(self, hour: Hour) -> Size {
+  if @roads[hour] is some(road) { road.arrows.size } else { 0 }
+}
+
+pub fn Junction.exit_lanes(self, hour: Hour) -> LaneCount {
+  if @roads[hour] is some(road) { road.exit_lanes } else { 0 }
+}
+
+pub fn Junction.has_exit(self, hour: Hour) -> Bool { @exit_lanes(hour) > 0 }
+
+// The roads that lead in.
+pub fn Junction.entries(self) -> List<Hour> {
+  var entries = List<Hour>()
+  for hour in 0..12 {
+    if @entry_lanes(hour) > 0 { entries.push(hour) }
+  }
+
+  entries
+}
+
+// The roads that lead out, in the order that a driver from `entry` comes to them.
+pub fn Junction.exits_from(self, entry: Hour) -> List<Hour> {
+  var exits = List<Hour>()
+  for hours in 1..13 {
+    hour = hour_after(entry, hours)
+    if @has_exit(hour) { exits.push(hour) }
+  }
+
+  exits
+}
+
+// The number that a driver from `entry` gives to the exit at `hour`. The first exit is 1.
+pub fn Junction.exit_number(self, entry: Hour, hour: Hour) -> Size? {
+  (try @exits_from(entry).find(hour)) + 1
+}
+
+// How far it is around the ring from one road to another. Back to the same road is a whole lap.
+pub fn hours_between(entry: Hour, exit: Hour) -> Int { (exit - entry + 11) % 12 + 1 }
