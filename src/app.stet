@@ -1,17 +1,19 @@
 // The state of the interface. It knows nothing about the terminal.
-import ./junction { Hour, Junction, Road, max_lanes }
+import ./description
+import ./junction { Hour, Junction }
 
 pub data App { junction: Junction, entry: Hour }
 
-pub fn App.new() -> App {
-  var roads: [Road?; 12] = [none; 12]
-  for (hour, name) in [(0, "Church Street"), (4, "Pond Lane"), (8, "Forge Road")] {
-    roads[hour] = Road { name, arrows: [[1, 2, 3]] }
-  }
+const village_green = """
+  name Village Green
+  drive left
+  lanes 1
+  road 12 Church Street
+  road 4 Pond Lane
+  road 8 Forge Road
+  """
 
-  solid = [[false; max_lanes]; 12]
-  App {
-    junction: Junction { name: "Village Green", side: :left, lanes: 1, roads, solid },
-    entry: 0,
-  }
+pub fn App.new() -> App {
+  junction = description.parse(village_green) catch _ { panic("the example has a mistake") }
+  App { junction, entry: 0 }
 }

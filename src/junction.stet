@@ -5,6 +5,9 @@
 
 pub const max_lanes = 4
 
+// How many cars fit in an approach lane.
+pub const approach_lengths = 5
+
 // A place around the island, in twelfths of a lap.
 pub type Hour = Int where 0 <= it < 12
 
