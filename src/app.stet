@@ -1,19 +1,7 @@
 // The state of the interface. It knows nothing about the terminal.
-import ./description
-import ./junction { Hour, Junction }
+import ./junction { Junction }
+import ./setup { Setup }
 
-pub data App { junction: Junction, entry: Hour }
+pub data App { setup: Setup }
 
-const village_green = """
-  name Village Green
-  drive left
-  lanes 1
-  road 12 Church Street
-  road 4 Pond Lane
-  road 8 Forge Road
-  """
-
-pub fn App.new() -> App {
-  junction = description.parse(village_green) catch _ { panic("the example has a mistake") }
-  App { junction, entry: 0 }
-}
+pub fn App.new(take junctions: List<Junction>) -> App { App { setup: Setup.new(junctions) } }

@@ -4,16 +4,35 @@
 import cli
 import io
 import screen_io { ScreenIo }
+import system
 import terminal
 import extra/term_ui as ui
 import ./app { App }
+import ./description
+import ./examples
+import ./junction { Junction }
 import ./view
 
 // Practice at roundabouts, one car length at a time.
-data Options is cli.Cli {}
+data Options {
+  files: List<cli.File>,  // junctions that an instructor has described, in place of the examples
+}
+
+Options is cli.Cli { files as "FILE" }
+
+type Failure { message: LogLine }
 
 // How long the program has to finish after a signal such as SIGTERM.
 const time_to_stop = 5s
+
+fn load(file: cli.File) -> Junction {
+  text = io.read_text(file.path()) catch e { fail Failure { message: "{e}" } }
+  description.parse(text) catch mistake {
+    message = system.unquoted_line(mistake.message)
+    line = mistake.line else fail Failure { message: "{file}: {message}" }
+    fail Failure { message: "{file}, line {line}: {message}" }
+  }
+}
 
 // Takes over the terminal, runs the view until it ends, and then puts the terminal back.
 fn run_on_screen(edit app: App) -> ui.Ending {
@@ -29,8 +48,12 @@ fn run_on_screen(edit app: App) -> ui.Ending {
 }
 
 fn main() -> u8 {
-  _ = cli.read<Options>("roundabout") catch e { return cli.report(e) }
-  var app = App.new()
+  options = cli.read<Options>("roundabout") catch e { return cli.report(e) }
+  described = options.files.map(file => load(file)) catch failure {
+    return io.report(1, "roundabout: {failure.message}")
+  }
+
+  var app = App.new(if described.is_empty() { examples.all() } else { described })
   ending = run_on_screen(edit app) catch e {
     return io.report(1, "roundabout: can't use the terminal: {e}")
   }

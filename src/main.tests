@@ -1,9 +1,10 @@
 // These tests run the real main on a fake terminal. Time is simulated, so waiting takes no time.
 import sockets { FakeSignals }
-import system { FakeEnv, FakeLog, FakeStdin, FakeStdout }
+import system { FakeDisk, FakeEnv, FakeLog, FakeStdin, FakeStdout }
 import unix { FakeTerminal }
 
 with Env = FakeEnv.new(),
+  Fs, Disk = FakeDisk.new(),
   Log = FakeLog.new(),
   Signals = FakeSignals.new(),
   Stdin = FakeStdin { input: [], stays_open: true },
@@ -34,4 +35,28 @@ test "the terminal is put back after SIGTERM" {
 test "it says so if there's no terminal" {
   Terminal.attached = false
   expect main() == 1 and Log.lines.any(line => line.contains("can't use the terminal"))
+}
+
+const described = "name Test Circus\ndrive right\nlanes 1\nroad 6 South\nroad 12 North\n"
+
+test "an instructor's junction takes the place of the examples" {
+  run_as_written()
+  Env.arguments = ["circus.txt"]
+  Fs.files["circus.txt"] = copy described.bytes
+  Stdin.after(1s, "q")
+  expect main() == 0
+  expect Stdout.out.contains("Test Circus") and not Stdout.out.contains("Village Green")
+}
+
+test "a mistake in a description is reported with its line, before the screen is taken over" {
+  Env.arguments = ["circus.txt"]
+  Fs.files["circus.txt"] = concat([described, "priority buses"])
+  expect main() == 1 and Stdout.out.is_empty()
+  expect Log.lines
+    == ["roundabout: circus.txt, line 6: the priority is `ring`, `stop` or `entering`"]
+}
+
+test "a missing file is reported" {
+  Env.arguments = ["circus.txt"]
+  expect main() == 1 and Log.lines.any(line => line.contains("no such file"))
 }

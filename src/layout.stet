@@ -1,0 +1,27 @@
+// The parts that every screen shares.
+import extra/term_ui as ui
+import extra/tui { Run, Style }
+
+const sidebar_width = 33
+
+pub const heading = Style { bold: true }
+pub const muted = Style { dim: true }
+pub const key = Style { color: :cyan, bold: true }
+
+// A picture with a sidebar beside it, above a line that lists keys and what they do.
+pub fn screen(keys: [(Str, Str)], picture: fn(), sidebar: fn()) {
+  ui.row(height: :fill, gap: 1, () => {
+    picture()
+    ui.column(width: :fixed(sidebar_width), () => sidebar())
+  })
+
+  ui.styled_text(keys.flat_map(((name, action)) => key_runs(name, "{action}  ")))
+}
+
+pub fn key_line(name: Str, text: Str) { ui.styled_text(key_runs(name, text)) }
+
+pub fn gap() { ui.label("") }
+
+fn key_runs(name: Str, text: Str) -> List<Run> {
+  [Run { text: name, style: key }, Run { text: " {text}" }]
+}
