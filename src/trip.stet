@@ -1,0 +1,139 @@
+// One car's way through a junction: where each move takes it, and which marking a move would break.
+// Other traffic plays no part here.
+import ./junction { Hour, Junction, Lane, approach_lengths, hour_after, hours_between }
+
+// Each lane of the ring holds two cars to the hour. The road at hour h has its exit at spot 2h - 1,
+// its middle at 2h and its entry at 2h + 1.
+pub const lap_lengths = 24
+
+pub type Spot = Int where 0 <= it < lap_lengths
+
+// Every move but `wait` goes forward by one length. `outward` and `inward` also change lanes,
+// toward the kerb and away from it.
+pub type Move = wait | ahead | outward | inward | leave
+
+// Room for one car. On a road, the number is the lengths from the ring, which start at 1.
+pub type Place = approach(Hour, Lane, Int) | ring(Spot, Lane) | away(Hour, Lane, Int)
+
+pub type Breach = solid_line | ring_arrows | entry_arrows
+
+pub data Trip {
+  entry: Hour,
+  // The approach lane, whose arrows apply for the first lap.
+  entry_lane: Lane,
+  lane: Lane,
+  // Lengths since joining the ring. It's -1 at the line, and stops growing at the exit taken.
+  along: Int,
+  // Lengths since leaving the ring.
+  gone: Size = 0,
+}
+
+pub fn Trip.start(entry: Hour, lane: Lane) -> Trip {
+  Trip { entry, entry_lane: lane, lane, along: -approach_lengths }
+}
+
+pub fn Trip.is_on_ring(self) -> Bool { @along >= 0 and @gone == 0 }
+
+pub fn Trip.is_at_line(self) -> Bool { @along == -1 }
+
+pub fn Trip.has_left(self) -> Bool { @gone > 0 }
+
+// Laps are counted from 0, and a new one begins where the car joined the ring.
+pub fn Trip.lap(self) -> Int {
+  if @along < 0 { 0 } else { @along / lap_lengths }
+}
+
+pub fn Trip.spot(self) -> Spot {
+  (2 * @entry + 1 + @along.floor_mod(lap_lengths)) % lap_lengths
+}
+
+// The hour whose exit or middle the car is at.
+pub fn Trip.hour(self) -> Hour { (@spot() + 1) / 2 % 12 }
+
+pub fn Trip.place(self) -> Place {
+  if @along < 0 { return :approach(@entry, @lane, -@along) }
+  if @has_left() { :away(@hour(), @lane, @gone) } else { :ring(@spot(), @lane) }
+}
+
+// The value of `along` at which a car from `entry` comes to an exit on the given lap.
+pub fn along_at_exit(entry: Hour, exit: Hour, lap: Int) -> Int {
+  2 * (hours_between(entry, exit) - 1) + lap * lap_lengths
+}
+
+// How many exits the car has driven past on this lap.
+pub fn Trip.exits_passed(self, junction: Junction) -> Size {
+  junction.exits_from(@entry).count(exit => along_at_exit(@entry, exit, @lap()) < @along)
+}
+
+pub fn Trip.is_at_exit(self, junction: Junction) -> Bool {
+  @is_on_ring() and @spot() % 2 == 1 and junction.has_exit(@hour())
+}
+
+// Whether the car's lane leaves the ring here, with no way to carry on in it.
+pub fn Trip.must_leave(self, junction: Junction) -> Bool { @lane_ends(junction, @lane) }
+
+fn Trip.lane_ends(self, junction: Junction, lane: Lane) -> Bool {
+  @is_at_exit(junction) and lane < junction.road(@hour()).exit_only_lanes
+}
+
+// Returns none if there's no road where the move would go.
+pub fn Trip.after(self, junction: Junction, move: Move) -> Trip? {
+  match move {
+    :wait => self
+    :ahead if @has_left() => Trip { ..self, gone: @gone + 1 }
+    :ahead if @must_leave(junction) => @after_leaving(junction)
+    :ahead => Trip { ..self, along: @along + 1 }
+    :outward => @after_changing(junction, try Lane.of(@lane - 1))
+    :inward => @after_changing(junction, try Lane.of(@lane + 1))
+    :leave => @after_leaving(junction)
+  }
+}
+
+fn Trip.after_leaving(self, junction: Junction) -> Trip? {
+  if not @is_at_exit(junction) { return none }
+
+  // A car that leaves from too far in has to use the exit's innermost lane.
+  Trip { ..self, lane: min(@lane, junction.exit_lanes(@hour()) - 1), gone: 1 }
+}
+
+fn Trip.after_changing(self, junction: Junction, lane: Lane) -> Trip? {
+  if @has_left() or @is_at_line() { return none }
+  if @along < 0 {
+    if lane >= junction.entry_lanes(@entry) { return none }
+    return Trip { ..self, entry_lane: lane, lane, along: @along + 1 }
+  }
+
+  if lane >= junction.lanes or @lane_ends(junction, lane) { return none }
+  Trip { ..self, lane, along: @along + 1 }
+}
+
+// The marking that a move would break, if the move is possible at all.
+pub fn Trip.breach(self, junction: Junction, move: Move) -> Breach? {
+  match move {
+    :wait | :ahead => none
+    :outward => if @lane > 0 and @is_line_solid(junction, @lane - 1) { :solid_line } else { none }
+    :inward => if @is_line_solid(junction, @lane) { :solid_line } else { none }
+    :leave if not @is_at_exit(junction) or @must_leave(junction) => none
+    :leave if @lane >= junction.exit_lanes(@hour()) => :ring_arrows
+    :leave => if @lap() > 0 or @arrows_show(junction, @hour()) { none } else { :entry_arrows }
+  }
+}
+
+// Whether the line on the island's side of `lane` is solid for the next length.
+fn Trip.is_line_solid(self, junction: Junction, lane: Lane) -> Bool {
+  if @along >= 0 { return junction.solid[@spot() / 2][lane] }
+  junction.roads[@entry] is some(road) and @along >= -1 - road.solid_lengths
+}
+
+// Whether the arrows of the car's approach lane show this exit.
+pub fn Trip.arrows_show(self, junction: Junction, exit: Hour) -> Bool {
+  junction.roads[@entry] is some(road)
+    and road.arrows.get(@entry_lane) is some(numbers)
+    and junction.exit_number(@entry, exit) is some(number)
+    and numbers.has(number)
+}
+
+// Returns none if the move is impossible, or would break a marking.
+pub fn Trip.after_lawful(self, junction: Junction, move: Move) -> Trip? {
+  if @breach(junction, move) is none { @after(junction, move) } else { none }
+}
