@@ -6,6 +6,8 @@ import ./junction {
   Hour, Junction, Lane, LaneCount, Priority, Road, Side, approach_lengths, hour_after,
   hours_between, max_lanes,
 }
+import ./route
+import ./trip { Trip, along_at_exit }
 
 // `line` is none if the mistake is something that's missing.
 pub data Mistake { line: Int?, message: Text }
@@ -50,6 +52,7 @@ pub fn parse(text: Str) -> Junction {
   if junction.entries().is_empty() { fail Mistake { line: none, message: "no road leads in" } }
 
   for stretch in outline.stretches { paint_lines(edit junction, stretch) }
+  for index, road in outline.roads { check_arrows(junction, hours[index], road) }
   junction
 }
 
@@ -221,6 +224,22 @@ fn paint_lines(edit junction: Junction, line: Line) {
   for hours in 0..hours_between(start, end) {
     for lane, kind in kinds {
       junction.solid[hour_after(start, hours)][lane] = kind == "solid"
+    }
+  }
+}
+
+// An arrow is a promise to the student, so the ring's markings have to let her keep to it.
+fn check_arrows(junction: Junction, entry: Hour, section: RoadSection) {
+  line = section.settings.find("arrows") else section.heading
+  exits = junction.exits_from(entry)
+  for lane, numbers in junction.road(entry).arrows {
+    at_line = Trip { ..Trip.start(entry, lane), along: -1 }
+    for number in numbers {
+      if not route.can_reach(junction, at_line, along_at_exit(entry, exits[number - 1], 0)) {
+        fail line.mistake(
+          "a lane here is for exit {number}, but the markings leave it no way there"
+        )
+      }
     }
   }
 }

@@ -113,3 +113,11 @@ test "a junction needs a way in and a way out" {
   expect complaint("{top}road 6 B\nexit none\nroad 9 C\nexit none") == "no road leads out"
   expect complaint("{top}road 6 B\narrows none\nroad 9 C\narrows none") == "no road leads in"
 }
+
+test "an arrow that can't be followed is a mistake" {
+  no_way = "but the markings leave it no way there"
+  expect complaint_about("arrows 1 | 2\nlines 12 to 12 solid")
+    == "6: a lane here is for exit 2, {no_way}"
+  expect complaint_about("exit must | no\nlines 6 to 12 solid")
+    == "4: a lane here is for exit 2, {no_way}"
+}

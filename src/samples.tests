@@ -1,4 +1,5 @@
 // Junctions and trips for the other tests.
+import random
 import ./description
 import ./junction { Junction }
 import ./trip { Move, Trip }
@@ -56,4 +57,48 @@ pub fn trip_after(junction: Junction, letters: Str) -> Trip {
   }
 
   trip
+}
+
+// Any junction that a description could give, with markings and priorities drawn from the seed.
+pub fn invented(seed: u32) -> Junction {
+  var rng = random.new(seed)
+  loop {
+    junction = description.parse(invented_description(edit rng)) catch _ { continue }
+    return junction
+  }
+}
+
+fn invented_description(edit rng: random.Rng) -> Text {
+  lanes = 1 + rng.below(4)
+  var hours: List<Int> = [1 + rng.below(2)]
+  while hours[hours.size - 1] <= 8 { hours.push(hours[hours.size - 1] + 2 + rng.below(2)) }
+  exit_lanes =
+    List.filled_by(hours.size, _ => if rng.chance(0.15) { 0 } else { 1 + rng.below(lanes) })
+  exit_count = max(exit_lanes.count(count => count > 0), 1)
+
+  // The file is written for the left, where the kerb lane comes first.
+  var text = "name Invented\ndrive left\nlanes {lanes}\n"
+  for index, hour in hours {
+    must = if rng.chance(0.25) { min(exit_lanes[index], lanes - 1) } else { 0 }
+    exit = List.filled_by(lanes, lane => {
+      if lane < must { "must" } else if lane < exit_lanes[index] { "may" } else { "no" }
+    })
+
+    arrows = List.filled_by(rng.below(lanes + 1), _ => {
+      "{1 + rng.below(exit_count)} {1 + rng.below(exit_count)}"
+    })
+
+    text.add("road {hour} Road {hour}\nexit {exit.join("|")}\n")
+    text.add("priority {["ring", "ring", "stop", "entering"][rng.below(4)]}\n")
+    text.add(if arrows.is_empty() { "arrows none\n" } else { "arrows {arrows.join("|")}\n" })
+    if arrows.size > 1 { text.add("solid {rng.below(6 - arrows.size)}\n") }
+  }
+
+  if lanes == 1 { return text }
+  for _ in 0..rng.below(4) {
+    kinds = List.filled_by(lanes - 1, _ => ["solid", "broken"][rng.below(2)])
+    text.add("lines {1 + rng.below(12)} to {1 + rng.below(12)} {kinds.join("|")}\n")
+  }
+
+  text
 }
