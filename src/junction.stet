@@ -72,6 +72,10 @@ pub fn Junction.exit_lanes(self, hour: Hour) -> LaneCount {
 
 pub fn Junction.has_exit(self, hour: Hour) -> Bool { @exit_lanes(hour) > 0 }
 
+pub fn Junction.gives_priority_to_entering(self, hour: Hour) -> Bool {
+  @roads[hour] is some(road) and road.priority is :entering
+}
+
 // The roads that lead in.
 pub fn Junction.entries(self) -> List<Hour> {
   var entries = List<Hour>()
