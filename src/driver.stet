@@ -1,0 +1,106 @@
+// How the other drivers decide. All that they're given of the student is a Sighting.
+import ./car { Car, Sighting, Signal }
+import ./judge
+import ./junction { Hour, Junction }
+import ./route
+import ./trip { Move, Place, Trip, along_at_exit }
+
+// A driver starts to move out for an exit, and to signal for it, this many lengths before it. The
+// exit before that one is always at least four lengths back.
+const lengths_to_move_out = 6
+const lengths_to_signal = 3
+
+pub data Driver { car: Car, exit: Hour }
+
+// What a driver did because of the student.
+pub type Response = gave_way | left_a_gap | trusted_signal
+
+// `others` is every other car but the student's. A driver keeps all the rules that she's judged by,
+// and never waits to change lanes, so two drivers can't end up waiting for each other.
+pub fn Driver.decide(
+  self,
+  junction: Junction,
+  others: [Sighting],
+  student: Sighting,
+) -> (Move, Response?) {
+  options = @useful_moves(junction) + [Move.ahead]
+  move = @first_safe(junction, options, others + [student])
+  next = @car.trip.after(junction, move) else panic("a driver only considers possible moves")
+  if is_asked_for_gap(@car.trip.place(), next.place(), student) { return (:wait, :left_a_gap) }
+
+  if move is :wait and @first_safe(junction, options, others) is not :wait {
+    return (move, :gave_way)
+  }
+
+  unsignalled = Sighting { ..student, signal: :off }
+  if move != @first_safe(junction, options, others + [unsignalled]) {
+    return (move, :trusted_signal)
+  }
+
+  (move, none)
+}
+
+fn Driver.first_safe(self, junction: Junction, options: [Move], others: [Sighting]) -> Move {
+  options.first_where(move => judge.faults(junction, @car, others, move).is_empty()) else :wait
+}
+
+// Whether the move would draw level with the student, on the side that she's signalling toward.
+fn is_asked_for_gap(from: Place, to: Place, student: Sighting) -> Bool {
+  offset = match student.signal {
+    :off => return false
+    :outward => -1
+    :inward => 1
+  }
+
+  from != to and match (student.place, to) {
+    (:ring(spot, lane), :ring(next, next_lane)) => next == spot and next_lane == lane + offset
+    (:approach(hour, lane, lengths), :approach(next_hour, next_lane, next_lengths)) => {
+      next_hour == hour and next_lengths == lengths and next_lane == lane + offset
+    }
+    else => false
+  }
+}
+
+// The lawful moves that keep the driver's exit in reach, with the best first.
+fn Driver.useful_moves(self, junction: Junction) -> List<Move> {
+  trip = @car.trip
+
+  // A driver who has had to go around again settles for any exit.
+  if trip.lap() > 0 and trip.after_lawful(junction, :leave) is not none { return [:leave] }
+  goal = @goal(junction) else return []
+  if trip.along == goal { return [:leave] }
+
+  is_too_far_in =
+    goal - trip.along <= lengths_to_move_out and trip.lane >= junction.exit_lanes(@exit)
+  moves: [Move; 3] = if is_too_far_in {
+    [:outward, :ahead, :inward]
+  } else {
+    [:ahead, :outward, :inward]
+  }
+
+  moves.filter(move => {
+    trip.after_lawful(junction, move) is some(next) and route.can_reach(junction, next, goal)
+  })
+}
+
+fn Driver.goal(self, junction: Junction) -> Int? {
+  along_at_exit(@car.trip.entry, @exit, try route.earliest_lap(junction, @car.trip, @exit))
+}
+
+// The signal for what the driver means to do next.
+pub fn Driver.signal(self, junction: Junction) -> Signal {
+  trip = @car.trip
+  if not trip.is_on_ring() { return :off }
+  match @useful_moves(junction).first() else :ahead {
+    :leave => :outward
+    :inward => :inward
+
+    // At an exit that this lane could take, the signal would be read as leaving.
+    :outward if trip.is_at_exit(junction) and trip.lane < junction.exit_lanes(trip.hour()) => :off
+    :outward => :outward
+    :ahead | :wait => {
+      is_near = @goal(junction) is some(goal) and goal - trip.along <= lengths_to_signal
+      if is_near { :outward } else { :off }
+    }
+  }
+}

@@ -1,0 +1,52 @@
+import ./samples { crossroads, trip_after }
+
+// From South, the student passes West's exit at spot 17, and its entry at 19.
+const waiting_at_west = Driver {
+  car: Car { trip: Trip { ..Trip.start(9, 0), along: -1 } },
+  exit: 0,
+}
+
+fn student_at(spot: Int, lane: Int, signal: Signal) -> Sighting {
+  Sighting { place: :ring(spot, lane), signal }
+}
+
+fn from_south(letters: Str, exit: Hour) -> Driver {
+  Driver { car: Car { trip: trip_after(crossroads(), letters) }, exit }
+}
+
+fn decision(driver: Driver, student: Sighting) -> (Move, Response?) {
+  driver.decide(crossroads(), [], student)
+}
+
+test "a driver at the line waits for her, unless she signals to leave there" {
+  expect decision(waiting_at_west, student_at(16, 0, :off)) == (:ahead, none)
+  expect decision(waiting_at_west, student_at(17, 0, :off)) == (:wait, :gave_way)
+  expect decision(waiting_at_west, student_at(17, 0, :inward)) == (:wait, :gave_way)
+  expect decision(waiting_at_west, student_at(17, 0, :outward)) == (:ahead, :trusted_signal)
+  expect decision(waiting_at_west, student_at(18, 0, :outward)) == (:wait, :gave_way)
+}
+
+test "a driver just behind her leaves a gap in the lane that she signals toward" {
+  at_14 = from_south("aaaa a a", 0)
+  expect decision(at_14, student_at(15, 1, :outward)) == (:wait, :left_a_gap)
+  expect decision(at_14, student_at(15, 1, :off)) == (:ahead, none)
+  expect decision(at_14, student_at(16, 1, :outward)) == (:ahead, none)
+
+  behind = Sighting { place: :approach(6, 1, 3), signal: :outward }
+  expect decision(from_south("a", 9), behind) == (:wait, :left_a_gap)
+}
+
+test "a driver who can't change lanes in time goes around again" {
+  last_chance = from_south("iaaa a aaaa aaaaaa aa", 3)
+  expect decision(last_chance, student_at(10, 0, :off)) == (:outward, none)
+  expect decision(last_chance, student_at(1, 0, :off)) == (:ahead, none)
+}
+
+test "a driver signals after the exit before theirs" {
+  expect from_south("aaaa a aaaa", 0).signal(crossroads()) is :off
+  expect from_south("aaaa a aaaa aaa", 0).signal(crossroads()) is :outward
+  expect from_south("aaaa a aaaa aaaaaa", 0).signal(crossroads()) is :outward
+
+  // This driver is about to change lanes, but a signal here would say that they're leaving.
+  expect from_south("iaaa a aaaa aaaaaa", 3).signal(crossroads()) is :off
+}
