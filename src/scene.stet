@@ -1,0 +1,110 @@
+// Every car in the junction at one moment, and how they take their turns. The student's exit isn't
+// part of a Scene, so nothing that happens here can depend on it.
+import random
+import ./car { Car, Sighting, Signal }
+import ./driver { Driver, Response }
+import ./junction { Hour, Junction, approach_lengths }
+import ./trip { Move, Place, Trip }
+
+// Where entering traffic goes first, a ring can lock solid, but that takes a car at all 24 spots.
+const max_drivers = 20
+
+// The other drivers get this many turns before a drive, so that they're spread around the junction.
+const warm_up_turns = 30
+
+// The chance that a car arrives in a turn, at a junction with one lane.
+pub table Traffic | arrival_percent: Int {
+  light           | 20
+  busy            | 45
+  empty           | 0
+}
+
+pub type Scene {
+  pub readonly student: Car,
+  pub readonly drivers: List<Driver> = [],
+  // What drivers did because of the student, in the turn that led to this moment.
+  pub readonly responses: List<Response> = [],
+  traffic: Traffic,
+  rng: random.Rng,
+}
+
+// The student starts in the kerb lane, at the far end of her road.
+pub fn Scene.new(junction: Junction, entry: Hour, traffic: Traffic, seed: Int) -> Scene {
+  var scene = Scene { student: Car { trip: Trip.start(entry, 0) }, traffic, rng: random.new(seed) }
+  for _ in 0..warm_up_turns { scene.give_drivers_a_turn(junction) }
+  scene
+}
+
+pub fn Scene.sightings(self) -> List<Sighting> { @drivers.map(driver => driver.car.seen()) }
+
+pub fn Scene.is_free(self, place: Place) -> Bool {
+  @student.trip.place() != place and @drivers.all(driver => driver.car.trip.place() != place)
+}
+
+// Signalling doesn't take a turn.
+pub fn Scene.with_signal(self, signal: Signal) -> Scene {
+  Scene { ..self, student: Car { ..@student, signal } }
+}
+
+// One turn: the student moves, and then everyone else does. She stays where she is if a car is in
+// the way. Returns none if there's no road where the move would go.
+pub fn Scene.after(self, junction: Junction, move: Move) -> Scene? {
+  next = try @student.trip.after(junction, move)
+  var scene = self
+  scene.student.is_moving = @is_free(next.place())
+  if scene.student.is_moving { scene.student.trip = next }
+  scene.give_drivers_a_turn(junction)
+  scene
+}
+
+fn Scene.give_drivers_a_turn(edit self, junction: Junction) {
+  @move_drivers(@plans(junction))
+  @drivers.retain(driver => driver.car.trip.gone <= approach_lengths)
+  for edit driver in @drivers { driver.car.signal = driver.signal(junction) }
+  @maybe_add_driver(junction)
+}
+
+// Where each driver wants to be. They all decide from the same moment.
+fn Scene.plans(edit self, junction: Junction) -> List<Trip> {
+  @responses.clear()
+  sightings = @sightings()
+  var plans = List<Trip>()
+  for index, driver in @drivers {
+    others = sightings[..index] + sightings[index + 1..]
+    (move, response) = driver.decide(junction, others, @student.seen())
+    if response is some(noticed) { @responses.push_unique(noticed) }
+    plans.push(driver.car.trip.after(junction, move) else panic("a driver's move is possible"))
+  }
+
+  plans
+}
+
+// A driver can move into the place that another has just left, so a queue moves off together.
+fn Scene.move_drivers(edit self, plans: [Trip]) {
+  for edit driver in @drivers { driver.car.is_moving = false }
+  var has_changed = true
+  while has_changed {
+    has_changed = false
+    for index, plan in plans {
+      if not @is_free(plan.place()) { continue }
+      @drivers[index].car.trip = plan
+      @drivers[index].car.is_moving = true
+      has_changed = true
+    }
+  }
+}
+
+// A driver arrives already in a lane whose arrows show their exit.
+fn Scene.maybe_add_driver(edit self, junction: Junction) {
+  percent = @traffic.arrival_percent * (junction.lanes + 2) / 3
+  if @drivers.size >= max_drivers or @rng.below(100) >= percent { return }
+
+  entry = @rng.choice(junction.entries()) else panic("a junction has a way in")
+  arrows = junction.road(entry).arrows
+  lane = @rng.below(arrows.size)
+  number = @rng.choice(arrows[lane]) else panic("each lane has an arrow")
+  trip = Trip.start(entry, lane)
+  if @is_free(trip.place()) {
+    @drivers.push(Driver { car: Car { trip }, exit: junction.exits_from(entry)[number - 1] })
+  }
+}

@@ -1,0 +1,77 @@
+import ./examples
+import ./judge
+import ./samples { crossroads, invented, trip_after }
+
+fn scene_with(student: Str, drivers: [Str]) -> Scene {
+  Scene {
+    student: Car { trip: trip_after(crossroads(), student) },
+    drivers: drivers.map(letters => Driver {
+      car: Car { trip: trip_after(crossroads(), letters) },
+      exit: 0,
+    }),
+    traffic: :empty,
+    rng: random.new(0),
+  }
+}
+
+fn Scene.then(self, junction: Junction, move: Move) -> Scene {
+  @after(junction, move) else panic("there's no road there")
+}
+
+fn Scene.places(self) -> List<Place> { @sightings().map(seen => seen.place) }
+
+test "a queue waits behind her, and moves off together when she does" {
+  queue = scene_with("aaa", ["a", "aa"])
+  waited = queue.then(crossroads(), :wait)
+  expect waited.places() == queue.places() and not waited.student.is_moving
+  expect waited.sightings().all(seen => not seen.is_moving)
+  expect waited.then(crossroads(), :ahead).places() == [:approach(6, 0, 3), :approach(6, 0, 2)]
+}
+
+test "she stays where she is if a car is in the way, and the turn passes" {
+  scene = scene_with("a", ["aa"]).then(crossroads(), :ahead)
+  expect scene.student.trip.place() == :approach(6, 0, 4) and not scene.student.is_moving
+  expect scene.places() == [:approach(6, 0, 2)]
+}
+
+test "signalling moves nobody, and a move with no road isn't made" {
+  scene = Scene.new(crossroads(), 6, :busy, 1)
+  expect not scene.drivers.is_empty() and scene.with_signal(:inward).drivers == scene.drivers
+  expect scene.after(crossroads(), :outward) is none
+  expect Scene.new(crossroads(), 6, :empty, 1).drivers.is_empty()
+}
+
+// Runs busy traffic while the student stays at the end of her road.
+fn check_traffic(junction: Junction, seed: Int) {
+  var scene = Scene.new(junction, junction.entries()[0], :busy, seed)
+  for _ in 0..40 {
+    places = scene.places() + [scene.student.trip.place()]
+    expect Set.of(places).size == places.size
+
+    sightings = scene.sightings() + [scene.student.seen()]
+    var planning = copy scene
+    for index, plan in planning.plans(junction) {
+      car = scene.drivers[index].car
+      others = sightings[..index] + sightings[index + 1..]
+      expect Move.all.any(move => {
+        car.trip.after(junction, move) == plan
+          and judge.faults(junction, car, others, move).is_empty()
+      })
+    }
+
+    scene = scene.then(junction, :wait)
+  }
+
+  // With no more arriving, nobody is stuck or goes around for ever.
+  scene.traffic = :empty
+  for _ in 0..150 { scene = scene.then(junction, :wait) }
+  expect scene.drivers.is_empty()
+}
+
+test "in the examples, drivers keep the rules, never collide and all get through" (seed: u16) {
+  check_traffic(examples.all()[seed % 6], seed)
+}
+
+test "in any junction, drivers keep the rules, never collide and all get through" (seed: u32) {
+  check_traffic(invented(seed), seed)
+}
