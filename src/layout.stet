@@ -8,15 +8,13 @@ pub const heading = Style { bold: true }
 pub const muted = Style { dim: true }
 pub const key = Style { color: :cyan, bold: true }
 
-// A picture with a sidebar beside it, above a line that lists keys and what they do.
-pub fn screen(keys: [(Str, Str)], picture: fn(), sidebar: fn()) {
-  ui.row(height: :fill, gap: 1, () => {
-    picture()
-    ui.column(width: :fixed(sidebar_width), () => sidebar())
-  })
-
+// A picture and a sidebar, above a line that lists keys and what they do.
+pub fn screen(keys: [(Str, Str)], children: fn()) {
+  ui.row(height: :fill, gap: 1, () => children())
   ui.styled_text(keys.flat_map(((name, action)) => key_runs(name, "{action}  ")))
 }
+
+pub fn sidebar(children: fn()) { ui.column(width: :fixed(sidebar_width), () => children()) }
 
 pub fn key_line(name: Str, text: Str) { ui.styled_text(key_runs(name, text)) }
 

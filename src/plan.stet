@@ -111,6 +111,8 @@ pub fn Plan.is_on_a_road(self, point: Point) -> Bool {
   false
 }
 
+pub fn Plan.is_outside_ring(self, point: Point) -> Bool { point.dot(point).sqrt() >= @outer_radius }
+
 pub fn Plan.is_paved(self, point: Point) -> Bool {
   radius = point.dot(point).sqrt()
   radius >= @island_radius() and (radius <= @outer_radius or @is_on_a_road(point))

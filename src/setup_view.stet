@@ -2,16 +2,17 @@
 import extra/term_ui as ui
 import ./app { App }
 import ./layout
+import ./picture { Picture }
+import ./plan { Plan }
 import ./setup { Setup }
 import ./words
 
 const keys = [("↑↓", "junction"), ("q", "quit")]
 
 pub fn show(edit app: App) {
-  layout.screen(
-    keys,
-    () => ui.spacer(),
-    () => {
+  layout.screen(keys, () => {
+    preview(app.setup)
+    layout.sidebar(() => {
       ui.label("Once More Around", style: layout.heading)
       layout.gap()
       junction_list(edit app.setup)
@@ -19,8 +20,16 @@ pub fn show(edit app: App) {
       ui.text(app.setup.junction().about, style: layout.muted)
       layout.gap()
       choices(edit app.setup)
-    },
-  )
+    })
+  })
+}
+
+fn preview(setup: Setup) {
+  ui.canvas((edit frame) => {
+    var picture =
+      Picture.new(Plan.new(setup.junction(), setup.entry), frame, :approach(setup.entry, 0, 3))
+    picture.draw_junction(edit frame, setup.exit)
+  })
 }
 
 fn junction_list(edit setup: Setup) {
