@@ -1,0 +1,87 @@
+import ./examples
+import ./route
+import ./samples { crossroads, invented, moves }
+import ./trip { along_at_exit }
+
+const west = 9
+const east = 3
+
+fn driven(junction: Junction, exit: Hour, letters: Str) -> Drive {
+  var drive = Drive.new(junction, 6, exit, :empty, 0)
+  for move in moves(letters) { expect drive.play(move) }
+  drive
+}
+
+test "a drive ends when she leaves, at her exit or another" {
+  expect not driven(crossroads(), west, "aaaa a aaaa").is_over()
+  expect driven(crossroads(), west, "aaaa a aaaa l").has_arrived()
+
+  elsewhere = driven(crossroads(), east, "aaaa a aaaa l")
+  expect elsewhere.is_over() and not elsewhere.has_arrived() and elsewhere.fault_count() == 0
+}
+
+test "a fault is recorded on its turn, and an impossible move takes no turn" {
+  var drive = driven(crossroads(), east, "aai")
+  expect drive.turns.map(turn => turn.faults) == [[], [], [:marking(:solid_line)]]
+  expect not drive.play(:inward) and drive.turns.size == 3
+}
+
+test "a signal stays on until it's given again" {
+  var drive = driven(crossroads(), east, "")
+  drive.signal(:inward)
+  expect drive.play(:inward) and drive.scene.student.signal is :inward
+  drive.signal(:inward)
+  expect drive.scene.student.signal is :off and drive.turns.size == 1
+}
+
+// She signals each move, and waits until it can be made without a fault.
+fn check_patient_student(junction: Junction, seed: Int) {
+  entry = junction.entries()[seed % junction.entries().size]
+  numbers = junction.road(entry).arrows.join([])
+  exit = junction.exits_from(entry)[numbers[seed / 7 % numbers.size] - 1]
+  var drive = Drive.new(junction, entry, exit, :busy, seed)
+  while not drive.is_over() {
+    expect drive.turns.size < 400
+    move =
+      route.next_move(junction, drive.trip(), along_at_exit(entry, exit, 0)) else panic("no way")
+    drive.scene = drive.scene.with_signal(match move {
+      :inward => :inward
+      :outward | :leave => :outward
+      else => :off
+    })
+
+    is_safe = judge.faults(junction, drive.scene.student, drive.scene.sightings(), move).is_empty()
+    expect drive.play(if is_safe { move } else { :wait })
+  }
+
+  expect drive.has_arrived() and drive.fault_count() == 0
+}
+
+test "a patient student gets through busy traffic in every example" (seed: u32) {
+  check_patient_student(examples.all()[seed / 100 % 6], seed)
+}
+
+test "a patient student gets through busy traffic in any junction" (seed: u32) {
+  check_patient_student(invented(seed), seed)
+}
+
+test "the traffic and the marks are the same whichever exit she wants" (
+  seed: u16,
+  played: List<Move>,
+) {
+  var to_west = Drive.new(crossroads(), 6, west, :busy, seed)
+  var to_east = Drive.new(crossroads(), 6, east, :busy, seed)
+  for move in moves("aaaa") + played {
+    if to_west.is_over() { break }
+    expect to_west.play(move) == to_east.play(move)
+    expect to_west.scene.drivers == to_east.scene.drivers
+    expect to_west.turns.last()?.faults == to_east.turns.last()?.faults
+  }
+}
+
+test "going around again is never marked, however often she does it" {
+  junction = examples.all()[each(0..6)]
+  to_inner_lane = "i".repeat(junction.entry_lanes(6) - 1)
+  drive = driven(junction, junction.exits_from(6)[2], to_inner_lane + "a".repeat(5 * 24))
+  expect drive.trip().lap() == 4 and drive.fault_count() == 0
+}
