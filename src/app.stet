@@ -1,7 +1,44 @@
 // The state of the interface. It knows nothing about the terminal.
-import ./junction { Junction }
+import ./drive { Drive }
+import ./junction { Junction, Side }
 import ./setup { Setup }
+import ./trip { Move }
 
-pub data App { setup: Setup }
+pub data App {
+  setup: Setup,
+  // The traffic of the next drive comes from this.
+  seed: Int,
+  // None on the first screen.
+  drive: Drive? = none,
+  // The last key's move, if it had no road to go to.
+  refused: Move? = none,
+}
 
-pub fn App.new(take junctions: List<Junction>) -> App { App { setup: Setup.new(junctions) } }
+pub fn App.new(take junctions: List<Junction>, seed: u32) -> App {
+  App { setup: Setup.new(junctions), seed }
+}
+
+pub fn App.start_drive(edit self) {
+  @drive = Drive.new(@setup.junction(), @setup.entry, @setup.exit, @setup.traffic, @seed)
+  @seed += 1
+  @refused = none
+}
+
+pub fn App.play(edit self, move: Move) {
+  edit drive = @drive else return
+  if drive.is_over() { return }
+  @refused = if drive.play(move) { none } else { move }
+}
+
+// Steering toward the kerb from the outer lane takes the exit, if there's one here.
+pub fn App.steer(edit self, side: Side) {
+  drive = @drive else return
+  if side != drive.junction.side { return @play(:inward) }
+  is_at_exit = drive.trip().lane == 0 and drive.trip().is_at_exit(drive.junction)
+  @play(if is_at_exit { :leave } else { :outward })
+}
+
+pub fn App.signal(edit self, side: Side) {
+  edit drive = @drive else return
+  drive.signal(if side == drive.junction.side { :outward } else { :inward })
+}

@@ -37,7 +37,7 @@ pub fn Drive.fault_count(self) -> Int { @turns.sum(turn => turn.faults.size) }
 
 // Giving the same signal again cancels it.
 pub fn Drive.signal(edit self, signal: Signal) {
-  @scene = @scene.with_signal(if @scene.student.signal == signal { :off } else { signal })
+  @scene.set_signal(if @scene.student.signal == signal { :off } else { signal })
 }
 
 // Takes a turn. Returns false, and changes nothing, if there's no road where the move would go.

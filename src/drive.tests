@@ -44,7 +44,7 @@ fn check_patient_student(junction: Junction, seed: Int) {
     expect drive.turns.size < 400
     move =
       route.next_move(junction, drive.trip(), along_at_exit(entry, exit, 0)) else panic("no way")
-    drive.scene = drive.scene.with_signal(match move {
+    drive.scene.set_signal(match move {
       :inward => :inward
       :outward | :leave => :outward
       else => :off

@@ -6,6 +6,9 @@ const sidebar_width = 33
 
 pub const heading = Style { bold: true }
 pub const muted = Style { dim: true }
+pub const good = Style { color: :green, bold: true }
+pub const notice = Style { color: :yellow, bold: true }
+pub const bad = Style { color: :red, bold: true }
 pub const key = Style { color: :cyan, bold: true }
 
 // A picture and a sidebar, above a line that lists keys and what they do.

@@ -16,6 +16,7 @@ import ./view
 // Practice at roundabouts, one car length at a time.
 data Options {
   files: List<cli.File>,  // junctions that an instructor has described, in place of the examples
+  seed: u32?,             // repeat the same traffic each time
 }
 
 Options is cli.Cli { files as "FILE" }
@@ -53,7 +54,8 @@ fn main() -> u8 {
     return io.report(1, "roundabout: {failure.message}")
   }
 
-  var app = App.new(if described.is_empty() { examples.all() } else { described })
+  seed = options.seed else u32(Random.below(1 << 32))
+  var app = App.new(if described.is_empty() { examples.all() } else { described }, seed)
   ending = run_on_screen(edit app) catch e {
     return io.report(1, "roundabout: can't use the terminal: {e}")
   }

@@ -209,7 +209,7 @@ fn Picture.draw_name(edit self, edit frame: Frame, hour: Hour, road: Road, is_wa
 
 fn Picture.clear_grass_near(self, frame: Frame, column: Int, row: Int, width: Int) -> (Int, Int)? {
   var starts = List<(Int, Int)>()
-  for y in max(row - 5, 0)..min(row + 6, frame.rows) {
+  for y in max(row - 3, 0)..min(row + 4, frame.rows) {
     for x in max(column - width - 6, 0)..min(column + 7, frame.columns - width + 1) {
       if @is_grass(x, y, width) { starts.push((x, y)) }
     }

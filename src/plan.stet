@@ -95,7 +95,8 @@ fn arrow_toward(direction: Point) -> Str {
   ["→", "↘", "↓", "↙", "←", "↖", "↑", "↗"][eighths.floor_mod(8)]
 }
 
-pub const road_lengths = F64(approach_lengths) + 0.5
+// How much of each road is drawn.
+pub const road_lengths = F64(approach_lengths) + 1.4
 
 // Whether a point is on one of the roads or in its mouth, kerbs included.
 pub fn Plan.is_on_a_road(self, point: Point) -> Bool {

@@ -42,9 +42,7 @@ pub fn Scene.is_free(self, place: Place) -> Bool {
 }
 
 // Signalling doesn't take a turn.
-pub fn Scene.with_signal(self, signal: Signal) -> Scene {
-  Scene { ..self, student: Car { ..@student, signal } }
-}
+pub fn Scene.set_signal(edit self, signal: Signal) { @student.signal = signal }
 
 // One turn: the student moves, and then everyone else does. She stays where she is if a car is in
 // the way. Returns none if there's no road where the move would go.

@@ -36,7 +36,9 @@ test "she stays where she is if a car is in the way, and the turn passes" {
 
 test "signalling moves nobody, and a move with no road isn't made" {
   scene = Scene.new(crossroads(), 6, :busy, 1)
-  expect not scene.drivers.is_empty() and scene.with_signal(:inward).drivers == scene.drivers
+  var signalling = copy scene
+  signalling.set_signal(:inward)
+  expect not scene.drivers.is_empty() and signalling.drivers == scene.drivers
   expect scene.after(crossroads(), :outward) is none
   expect Scene.new(crossroads(), 6, :empty, 1).drivers.is_empty()
 }

@@ -1,11 +1,15 @@
-// What's chosen before a drive: the junction, the way in and the exit to take.
+// What's chosen before a drive: the junction, the way in, the exit to take and the traffic.
 import ./junction { Hour, Junction }
+import ./route
+import ./scene { Traffic }
+import ./trip { Trip }
 
 pub type Setup {
   pub readonly junctions: List<Junction>,
   pub readonly selected: Size = 0,
   pub readonly entry: Hour,
   pub readonly exit: Hour,
+  pub readonly traffic: Traffic = :light,
 }
 
 pub fn Setup.new(take junctions: List<Junction>) -> Setup {
@@ -29,10 +33,18 @@ pub fn Setup.next_entry(edit self) { @enter_from(next_after(@junction().entries(
 
 pub fn Setup.next_exit(edit self) { @exit = next_after(@exits(), @exit) }
 
+pub fn Setup.next_traffic(edit self) {
+  @traffic = Traffic.all[(Int(@traffic) + 1) % Traffic.all.size]
+}
+
 // Turns the junction into its mirror image, for driving on the other side.
 pub fn Setup.swap_side(edit self) { @junctions[@selected].side = @junction().side.opposite() }
 
-fn Setup.exits(self) -> List<Hour> { @junction().exits_from(@entry) }
+// She's only asked for an exit that she can take on her first lap.
+fn Setup.exits(self) -> List<Hour> {
+  start = Trip.start(@entry, 0)
+  @junction().exits_from(@entry).filter(exit => route.earliest_lap(@junction(), start, exit) == 0)
+}
 
 // An exit past halfway is suggested, since it asks the most of a learner.
 fn Setup.enter_from(edit self, entry: Hour) {

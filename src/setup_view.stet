@@ -7,7 +7,7 @@ import ./plan { Plan }
 import ./setup { Setup }
 import ./words
 
-const keys = [("↑↓", "junction"), ("q", "quit")]
+const keys = [("↑↓", "junction"), ("Enter", "drive"), ("q", "quit")]
 
 pub fn show(edit app: App) {
   layout.screen(keys, () => {
@@ -22,6 +22,8 @@ pub fn show(edit app: App) {
       choices(edit app.setup)
     })
   })
+
+  if ui.is_pressed(:enter) { app.start_drive() }
 }
 
 fn preview(setup: Setup) {
@@ -46,8 +48,10 @@ fn choices(edit setup: Setup) {
   layout.key_line("f", "From {junction.road(setup.entry).name}")
   layout.key_line("e", "Take {words.exit_name(junction, setup.entry, setup.exit)}")
   layout.key_line("s", "Drive on the {junction.side}")
+  layout.key_line("t", "Traffic: {setup.traffic}")
 
   if ui.is_pressed(:char('f')) { setup.next_entry() }
   if ui.is_pressed(:char('e')) { setup.next_exit() }
   if ui.is_pressed(:char('s')) { setup.swap_side() }
+  if ui.is_pressed(:char('t')) { setup.next_traffic() }
 }

@@ -1,9 +1,17 @@
-// What the screen shows, and what each key does.
+// Chooses the screen to show.
 import extra/term_ui as ui
 import ./app { App }
+import ./drive_view
 import ./setup_view
 
 pub fn show(edit app: App) {
-  setup_view.show(edit app)
+  if app.drive is some(drive) {
+    drive_view.show(drive, app.refused)
+    is_over = drive.is_over()
+    drive_view.handle_keys(edit app, is_over)
+  } else {
+    setup_view.show(edit app)
+  }
+
   if ui.is_pressed(:char('q')) { ui.quit() }
 }

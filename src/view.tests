@@ -1,13 +1,33 @@
+import extra/tui
 import ./examples
 
-const down = "\x1b[B"
-
-// The text on an 80 by 24 screen after these keys.
-fn screen_after(keys: Str) -> Text {
-  var app = App.new(examples.all()), session = ui.Session.new((80, 24))
-  session.send_keys(keys)
-  session.render((edit provider) => with ui.View = edit provider { show(edit app) }).text()
+// In a test's keys, ^ v < and > stand for the arrows, and spaces are for the reader.
+fn typed(keys: Str) -> Text {
+  arrows = keys.replace("^", "\x1b[A").replace("v", "\x1b[B").replace(">", "\x1b[C")
+  arrows.replace("<", "\x1b[D").replace(" ", "")
 }
+
+fn render(edit session: ui.Session, edit app: App) -> tui.Frame {
+  session.render((edit provider) => with ui.View = edit provider { show(edit app) })
+}
+
+// The words in the sidebar of an 80 by 24 screen, joined up where they were wrapped.
+fn sidebar(frame: tui.Frame) -> Text {
+  rows = frame.text().lines().first_items(23).map(line => {
+    line.char_list().map(char => "{char}")[min(47, line.char_count())..].join("")
+  })
+
+  rows.join(" ").words().list().join(" ")
+}
+
+fn screen_after(keys: Str) -> Text {
+  var app = App.new(examples.all(), 1), session = ui.Session.new((80, 24))
+  session.send_keys(typed(keys), uses_alt: false)
+  sidebar(render(edit session, edit app))
+}
+
+// Drives on empty roads, from Station Road to exit 3.
+const at_mill_cross = "v tt \r"
 
 test "the first screen offers the examples, and suggests a drive" {
   screen = screen_after("")
@@ -16,9 +36,53 @@ test "the first screen offers the examples, and suggests a drive" {
 }
 
 test "single keys choose the junction, the entry, the exit and the side" {
-  expect screen_after(down).contains("From Station Road")
+  expect screen_after("v").contains("From Station Road")
   expect screen_after("ee").contains("Take exit 1, Pond Lane")
   expect screen_after("f").contains("From Pond Lane")
   expect screen_after("f").contains("Take exit 3, Church Street")
   expect screen_after("s").contains("Drive on the right")
+}
+
+test "the sidebar gives the markings where she is" {
+  start = screen_after(at_mill_cross)
+  expect start.contains("Take exit 3, Weir Road Lap 1 · 0 exits passed Left lane of the approach")
+  expect start.contains("Left lane: exits 1 and 2. Right lane: exits 3 and 4.")
+  expect start.contains("Ahead: give way to the ring.")
+  expect start.contains("The line on your right is broken.")
+  expect screen_after(at_mill_cross + ">^").contains("The line on your left is solid.")
+
+  at_second_exit = screen_after(at_mill_cross + ">^^^ ^ ^^^^ ^^^^^^")
+  expect at_second_exit.contains("1 exit passed")
+  expect at_second_exit.contains("Here: exit 2, High Street. Your lane may not leave.")
+}
+
+test "the same drive has mirrored keys on the other side of the road" {
+  arrived = "You reached your exit. No faults."
+  expect screen_after("v tt \r >^^^ ^ ^^^^ ^^^^^^ ^^<^^^ <").contains(arrived)
+  expect screen_after("v tt s \r <^^^ ^ ^^^^ ^^^^^^ ^^>^^^ >").contains(arrived)
+  expect screen_after("v tt s \r <^^^ ^ ^^^^ ^^^^^^ ^^>^^^ e").contains(arrived)
+}
+
+test "a is always the left signal, and d the right" {
+  for start in ["\r", "s\r"] {
+    expect screen_after(start + "a").contains("Signal left")
+    expect screen_after(start + "ad").contains("Signal right")
+    expect screen_after(start + "dd").contains("Signal off")
+  }
+}
+
+test "she's told of a fault, a move that has no road, and leaving by another exit" {
+  expect screen_after(at_mill_cross + "^^>").contains("You crossed a solid line.")
+  expect screen_after(at_mill_cross + "<").contains("There's no lane on that side.")
+  expect screen_after(at_mill_cross + "e").contains("There's no exit here.")
+  expect screen_after(at_mill_cross + "^^^^ ^ ^^^^ e ^").contains("You left by exit 1 instead.")
+}
+
+test "nothing moves while she thinks" {
+  var app = App.new(examples.all(), 1), session = ui.Session.new((80, 24))
+  session.send_keys(typed("v t \r ^^^^"))
+  before = render(edit session, edit app).text()
+  expect session.next_timeout() is none
+  session.advance(24h)
+  expect render(edit session, edit app).text() == before
 }

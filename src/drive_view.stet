@@ -1,0 +1,85 @@
+// The screen for driving. It has no timer, so nothing moves until she presses a key.
+import extra/term_ui as ui
+import ./app { App }
+import ./drive { Drive }
+import ./layout
+import ./scene_view
+import ./trip { Move }
+import ./words
+
+const keys = [
+  ("↑", "go"),
+  ("↓", "wait"),
+  ("←→", "lane"),
+  ("a d", "signal"),
+  ("e", "exit"),
+  ("Esc", "back"),
+]
+
+const keys_when_over = [("n", "drive again"), ("Esc", "junctions"), ("q", "quit")]
+
+pub fn show(drive: Drive, refused: Move?) {
+  layout.screen(if drive.is_over() { keys_when_over[..] } else { keys[..] }, () => {
+    scene_view.show(drive, drive.scene)
+    layout.sidebar(() => {
+      dashboard(drive)
+      layout.gap()
+      if drive.is_over() { ending(drive) }
+      for line in words.markings(drive.junction, drive.trip()) { ui.text(line) }
+      layout.gap()
+      if refused is some(move) {
+        ui.text(words.refusal(drive.trip(), move))
+      } else {
+        last_turn(drive)
+      }
+    })
+  })
+}
+
+pub fn handle_keys(edit app: App, is_over: Bool) {
+  if ui.is_pressed(:escape) { app.drive = none }
+  if is_over {
+    if ui.is_pressed(:char('n')) { app.start_drive() }
+    return
+  }
+
+  if ui.is_pressed(:up) { app.play(:ahead) }
+  if ui.is_pressed(:down) or ui.is_pressed(:char(' ')) { app.play(:wait) }
+  if ui.is_pressed(:left) { app.steer(:left) }
+  if ui.is_pressed(:right) { app.steer(:right) }
+  if ui.is_pressed(:char('e')) { app.play(:leave) }
+  if ui.is_pressed(:char('a')) { app.signal(:left) }
+  if ui.is_pressed(:char('d')) { app.signal(:right) }
+}
+
+fn dashboard(drive: Drive) {
+  junction = drive.junction
+  trip = drive.trip()
+  ui.text("Take {words.exit_name(junction, trip.entry, drive.exit)}", style: layout.heading)
+  ui.label("Lap {trip.lap() + 1} · {trip.exits_passed(junction).with_noun("exit", "exits")} passed")
+  ui.label(words.capitalized(words.position(junction, trip)))
+  ui.label("Signal {words.signal(junction, drive.scene.student.signal)}")
+}
+
+fn last_turn(drive: Drive) {
+  turn = drive.turns.last() else return
+  for fault in turn.faults { ui.text(words.fault(fault), style: layout.bad) }
+  if turn.move is not :wait and not drive.scene.student.is_moving {
+    ui.text("A car is in the way, so you stay.")
+  }
+
+  for response in drive.scene.responses { ui.text(words.response(response), style: layout.muted) }
+}
+
+fn ending(drive: Drive) {
+  trip = drive.trip()
+  if drive.has_arrived() {
+    ui.text("You reached your exit.", style: layout.good)
+  } else {
+    taken = words.short_exit_name(drive.junction, trip.entry, trip.hour())
+    ui.text("You left by {taken} instead. That isn't a fault.", style: layout.notice)
+  }
+
+  faults = drive.fault_count()
+  ui.text(if faults == 0 { "No faults." } else { "{faults.with_noun("fault", "faults")}." })
+}
