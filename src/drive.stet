@@ -3,11 +3,21 @@
 import ./car { Signal }
 import ./judge { Fault }
 import ./junction { Hour, Junction }
+import ./route
 import ./scene { Scene, Traffic }
-import ./trip { Move, Trip }
+import ./trip { Move, Trip, along_at_exit }
 
 // `before` is shared, since the whole record is copied at each key in case the view panics.
-pub data Turn { before: Frozen<Scene>, move: Move, faults: List<Fault> }
+pub data Turn {
+  before: Frozen<Scene>,
+  move: Move,
+  faults: List<Fault>,
+  // The lap on which she could have taken her exit before this move, and couldn't after it.
+  lost_lap: Int?,
+}
+
+// When the markings next let her take her exit.
+pub type Outlook = this_lap | later_lap | out_of_reach
 
 pub type Drive {
   pub readonly junction: Junction,
@@ -35,6 +45,11 @@ pub fn Drive.has_arrived(self) -> Bool { @is_over() and @trip().hour() == @exit 
 
 pub fn Drive.fault_count(self) -> Int { @turns.sum(turn => turn.faults.size) }
 
+pub fn Drive.outlook(self) -> Outlook {
+  lap = route.earliest_lap(@junction, @trip(), @exit) else return :out_of_reach
+  if lap == @trip().lap() { :this_lap } else { :later_lap }
+}
+
 // Giving the same signal again cancels it.
 pub fn Drive.signal(edit self, signal: Signal) {
   @scene.set_signal(if @scene.student.signal == signal { :off } else { signal })
@@ -46,7 +61,14 @@ pub fn Drive.play(edit self, move: Move) -> Bool {
 
   next = @scene.after(@junction, move) else return false
   faults = judge.faults(@junction, @scene.student, @scene.sightings(), move)
-  @turns.push(Turn { before: Frozen.of(@scene), move, faults })
+  lost_lap = lap_lost(@junction, @exit, @trip(), next.student.trip)
+  @turns.push(Turn { before: Frozen.of(@scene), move, faults, lost_lap })
   @scene = next
   true
+}
+
+fn lap_lost(junction: Junction, exit: Hour, before: Trip, after: Trip) -> Int? {
+  if after.has_left() and after.hour() == exit { return none }
+  lap = try route.earliest_lap(junction, before, exit)
+  if route.can_reach(junction, after, along_at_exit(before.entry, exit, lap)) { none } else { lap }
 }

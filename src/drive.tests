@@ -1,7 +1,5 @@
 import ./examples
-import ./route
-import ./samples { crossroads, invented, moves }
-import ./trip { along_at_exit }
+import ./samples { crossroads, invented, lane_drop, moves }
 
 const west = 9
 const east = 3
@@ -84,4 +82,31 @@ test "going around again is never marked, however often she does it" {
   to_inner_lane = "i".repeat(junction.entry_lanes(6) - 1)
   drive = driven(junction, junction.exits_from(6)[2], to_inner_lane + "a".repeat(5 * 24))
   expect drive.trip().lap() == 4 and drive.fault_count() == 0
+}
+
+// The outlook for the third exit, and the turns that lost it a lap.
+fn losses(letters: Str) -> (Outlook, List<(Int, Int)>) {
+  drive = driven(crossroads(), east, letters)
+  var lost = List<(Int, Int)>()
+  for index, turn in drive.turns {
+    if turn.lost_lap is some(lap) { lost.push((index, lap)) }
+  }
+
+  (drive.outlook(), lost)
+}
+
+test losses {
+  "aww"                                 => (:this_lap, [])
+  "awwa"                                => (:later_lap, [(3, 0)])
+  "aaaa a aaaa aaaaaa aaaaaa aaaaaa a"  => (:later_lap, [(1, 0)])
+  "aaaa a aaaa aaaaaa aaaaaa aaaaaa aa" => (:this_lap, [(1, 0)])
+  "aaaa a aaaa aaaaaa aaaaaa aaaaaa aaaaaa aaaaaa aaaaaa a" => (:later_lap, [(1, 0), (45, 1)])
+  "iaaa a aaaa aaaaaa aaa"              => (:later_lap, [(17, 0)])
+  "aai"                                 => (:this_lap, [(1, 0)])
+  "iaaa a aaaa aaaaaa aao aaa l"        => (:out_of_reach, [])
+  "iaaa a aaaa aaaaaa l"                => (:out_of_reach, [(15, 0)])
+}
+
+test "in a lane that has to leave, there's no going around again" {
+  expect driven(lane_drop(), 6, "aaaa a aaaa aa").outlook() is :out_of_reach
 }

@@ -27,6 +27,7 @@ pub fn show(drive: Drive, refused: Move?) {
       if drive.is_over() { ending(drive) }
       for line in words.markings(drive.junction, drive.trip()) { ui.text(line) }
       layout.gap()
+      if not drive.is_over() { outlook(drive) }
       if refused is some(move) {
         ui.text(words.refusal(drive.trip(), move))
       } else {
@@ -59,6 +60,20 @@ fn dashboard(drive: Drive) {
   ui.label("Lap {trip.lap() + 1} · {trip.exits_passed(junction).with_noun("exit", "exits")} passed")
   ui.label(words.capitalized(words.position(junction, trip)))
   ui.label("Signal {words.signal(junction, drive.scene.student.signal)}")
+}
+
+fn outlook(drive: Drive) {
+  exit = words.capitalized(words.short_exit_name(drive.junction, drive.trip().entry, drive.exit))
+  (news, advice) = match drive.outlook() {
+    :this_lap => return
+    :later_lap => ("{exit} is out of reach on this lap.", "Going once more around is safe.")
+    :out_of_reach =>
+      ("{exit} is out of reach from this lane.", "Take another exit. That's safe too.")
+  }
+
+  ui.text(news, style: layout.notice)
+  ui.text(advice)
+  layout.gap()
 }
 
 fn last_turn(drive: Drive) {

@@ -86,3 +86,19 @@ test "nothing moves while she thinks" {
   session.advance(24h)
   expect render(edit session, edit app).text() == before
 }
+
+test "she's told as soon as her exit is out of reach, and until the next lap begins" {
+  news = "Exit 3 is out of reach on this lap. Going once more around is safe."
+  expect not screen_after(at_mill_cross + "^").contains("out of reach")
+  expect screen_after(at_mill_cross + "^^").contains(news)
+  expect screen_after(at_mill_cross + "^".repeat(5 + 23)).contains(news)
+  expect not screen_after(at_mill_cross + "^".repeat(5 + 24)).contains("out of reach")
+  expect screen_after(at_mill_cross + "^".repeat(5 + 24 + 16) + "e")
+    .contains("You reached your exit. No faults.")
+}
+
+test "she isn't told to go around from a lane that has to leave" {
+  in_turbo = screen_after("vvvv tt \r ^^^^ ^ ^^^^")
+  expect in_turbo.contains("Exit 3 is out of reach from this lane.")
+    and not in_turbo.contains("around")
+}
