@@ -45,6 +45,13 @@ pub fn Drive.has_arrived(self) -> Bool { @is_over() and @trip().hour() == @exit 
 
 pub fn Drive.fault_count(self) -> Int { @turns.sum(turn => turn.faults.size) }
 
+// The scene before a turn. One past the last turn gives the scene as it is now.
+pub fn Drive.scene_at(self, turn: Size) -> read Scene {
+  if turn == @turns.size { @scene } else { @turns[turn].before.value }
+}
+
+pub fn Drive.goal(self, lap: Int) -> Int { along_at_exit(@trip().entry, @exit, lap) }
+
 pub fn Drive.outlook(self) -> Outlook {
   lap = route.earliest_lap(@junction, @trip(), @exit) else return :out_of_reach
   if lap == @trip().lap() { :this_lap } else { :later_lap }
@@ -65,6 +72,12 @@ pub fn Drive.play(edit self, move: Move) -> Bool {
   @turns.push(Turn { before: Frozen.of(@scene), move, faults, lost_lap })
   @scene = next
   true
+}
+
+// Forgets a turn and all those after it, so that she can drive them again in the same traffic.
+pub fn Drive.rewind(edit self, turn: Size) {
+  @scene = @scene_at(turn)
+  @turns.truncate(turn)
 }
 
 fn lap_lost(junction: Junction, exit: Hour, before: Trip, after: Trip) -> Int? {

@@ -110,3 +110,13 @@ test losses {
 test "in a lane that has to leave, there's no going around again" {
   expect driven(lane_drop(), 6, "aaaa a aaaa aa").outlook() is :out_of_reach
 }
+
+test "after a rewind, the same moves meet the same traffic" (seed: u16) {
+  var drive = Drive.new(crossroads(), 6, east, :busy, seed)
+  for move in moves("aaaa ww a aaa") { expect drive.play(move) }
+  first_time = copy drive
+  drive.rewind(4)
+  expect drive.turns.size == 4
+  for move in moves("ww a aaa") { expect drive.play(move) }
+  expect drive.scene.drivers == first_time.scene.drivers and drive.trip() == first_time.trip()
+}

@@ -43,6 +43,23 @@ pub fn next_move(junction: Junction, trip: Trip, goal: Int) -> Move? {
   })
 }
 
+// Where the car would be after each move of a way to the goal. It's empty if there's no way.
+pub fn way(junction: Junction, start: Trip, goal: Int) -> List<Trip> {
+  var trips = List<Trip>(), trip = start
+  while next_move(junction, trip, goal) is some(move) {
+    trip = trip.after(junction, move) else panic("the next move is possible")
+    trips.push(trip)
+  }
+
+  trips
+}
+
+// Whether the car's own lane leads to the goal, with no change of lane.
+pub fn lane_leads_to(junction: Junction, trip: Trip, goal: Int) -> Bool {
+  trips = way(junction, trip, goal)
+  not trips.is_empty() and trips.all(onward => onward.lane == trip.lane)
+}
+
 // The first lap on which the car can lawfully take an exit, or none if it never can.
 pub fn earliest_lap(junction: Junction, trip: Trip, exit: Hour) -> Int? {
   // A later lap can only differ by the lane that it starts in, and a shortest way never starts two

@@ -1,0 +1,76 @@
+import random
+import ./samples { crossroads, invented, moves }
+import ./trip { Move }
+
+// She's asked for the third exit, which needs the inner lane and then a move outward.
+fn review_of(letters: Str, exit: Int = 3) -> Review {
+  var drive = Drive.new(crossroads(), 6, exit, :empty, 0)
+  for move in moves(letters) { expect drive.play(move) }
+  Review.new(drive)
+}
+
+fn Review.play_to_end(edit self) {
+  while @is_playing { @play_on() }
+}
+
+test "the review goes back to the choice of lane, long before she passed her exit" {
+  var review = review_of("aaaa a aaaa aaaaaa aaaaaa aa")
+  expect review.topics == [:miss(Miss { turn: 1, lap: 0, left_lane_at: none }), :whole_drive]
+  review.play_to_end()
+  expect review.scene().student.trip.place() == :approach(6, 0, 4)
+  expect review.open_way()[0].place() == :approach(6, 1, 3)
+  expect review.open_way().last()?.place() == :away(3, 0, 1)
+
+  review.step_forward()
+  expect review.open_way().is_empty()
+}
+
+test "if she left a lane that led to her exit, the replay starts before that" {
+  var review = review_of("aaaa a i aaa a", exit: 9)
+  expect review.topic() == :miss(Miss { turn: 8, lap: 0, left_lane_at: 5 }) and review.turn == 2
+  review.play_to_end()
+  expect review.turn == 8
+}
+
+test "driving past her exit is its own cause" {
+  expect review_of("aaaa a aaaa a", exit: 9).topic()
+    == :miss(Miss { turn: 9, lap: 0, left_lane_at: none })
+}
+
+test "faults are listed in order, and a clean drive has just its replay" {
+  expect review_of("iaa o").topics[1..] == [:faults(3), :whole_drive]
+
+  var clean = review_of("aaaa a aaaa l", exit: 9)
+  expect clean.topics == [:whole_drive]
+  clean.play_to_end()
+  clean.step_forward()
+  expect clean.turn == 10 and clean.scene().student.trip.has_left()
+}
+
+test "whenever her exit is out of reach, the review has the move that lost it" (seed: u32) {
+  junction = invented(seed)
+  entry = junction.entries()[0]
+  exit = junction.exits_from(entry)[junction.road(entry).arrows[0][0] - 1]
+  var drive = Drive.new(junction, entry, exit, :light, seed), rng = random.new(seed)
+  for _ in 0..seed % 70 {
+    if not drive.is_over() {
+      _ = drive.play([Move.wait, :ahead, :ahead, :outward, :inward][rng.below(5)])
+    }
+  }
+
+  var review = Review.new(drive)
+  if not drive.has_arrived() and drive.outlook() is not :this_lap {
+    expect review.topic() is :miss(_)
+  }
+
+  for index in 0..review.topics.size {
+    review.select(index)
+    :miss(miss) = review.topic() else continue
+    review.play_to_end()
+    end = review.open_way().last() else panic("there was no way before the move")
+    expect end.has_left() and end.hour() == exit and end.lap() == miss.lap
+    review.step_forward()
+    expect review.open_way().is_empty()
+    if miss.left_lane_at is some(turn) { expect drive.turns[turn].move is :outward | :inward }
+  }
+}
