@@ -1,6 +1,7 @@
 // The state of the interface. It knows nothing about the terminal.
 import ./drive { Drive }
 import ./junction { Junction, Side }
+import ./review { Review }
 import ./setup { Setup }
 import ./trip { Move }
 
@@ -10,6 +11,8 @@ pub data App {
   seed: Int,
   // None on the first screen.
   drive: Drive? = none,
+  // While there's a review, it's shown in place of the drive.
+  review: Review? = none,
   // The last key's move, if it had no road to go to.
   refused: Move? = none,
 }
@@ -41,4 +44,16 @@ pub fn App.steer(edit self, side: Side) {
 pub fn App.signal(edit self, side: Side) {
   edit drive = @drive else return
   drive.signal(if side == drive.junction.side { :outward } else { :inward })
+}
+
+pub fn App.open_review(edit self) {
+  if @drive is some(drive) { @review = Review.new(drive) }
+}
+
+// Gives her the wheel at the moment that the review is showing.
+pub fn App.try_again(edit self) {
+  review = @review.take() else return
+  edit drive = @drive else panic("a review is of the current drive")
+  drive.rewind(review.turn)
+  @refused = none
 }

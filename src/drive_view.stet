@@ -13,14 +13,15 @@ const keys = [
   ("←→", "lane"),
   ("a d", "signal"),
   ("e", "exit"),
+  ("r", "review"),
   ("Esc", "back"),
 ]
 
-const keys_when_over = [("n", "drive again"), ("Esc", "junctions"), ("q", "quit")]
+const keys_when_over = [("r", "review"), ("n", "drive again"), ("Esc", "junctions"), ("q", "quit")]
 
 pub fn show(drive: Drive, refused: Move?) {
   layout.screen(if drive.is_over() { keys_when_over[..] } else { keys[..] }, () => {
-    scene_view.show(drive, drive.scene)
+    scene_view.show(drive, drive.scene, [])
     layout.sidebar(() => {
       dashboard(drive)
       layout.gap()
@@ -39,6 +40,7 @@ pub fn show(drive: Drive, refused: Move?) {
 
 pub fn handle_keys(edit app: App, is_over: Bool) {
   if ui.is_pressed(:escape) { app.drive = none }
+  if ui.is_pressed(:char('r')) { app.open_review() }
   if is_over {
     if ui.is_pressed(:char('n')) { app.start_drive() }
     return
@@ -95,6 +97,9 @@ fn ending(drive: Drive) {
     ui.text("You left by {taken} instead. That isn't a fault.", style: layout.notice)
   }
 
-  faults = drive.fault_count()
-  ui.text(if faults == 0 { "No faults." } else { "{faults.with_noun("fault", "faults")}." })
+  ui.text("{words.capitalized(words.faults(drive.fault_count()))}.")
+  if drive.turns.any(turn => turn.lost_lap is not none) {
+    layout.gap()
+    layout.key_line("r", "replays the choice that put your exit out of reach.")
+  }
 }

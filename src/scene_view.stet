@@ -6,6 +6,7 @@ import ./drive { Drive }
 import ./picture { Picture }
 import ./plan { Plan }
 import ./scene { Scene }
+import ./trip { Trip }
 import ./words
 
 const student_style = Style {
@@ -16,13 +17,16 @@ const student_style = Style {
 }
 
 const driver_style = Style { color: :numbered(16), background: :numbered(250), bold: true }
+const way_style = Style { color: :numbered(46), bold: true }
 const signal_style = Style { color: :numbered(16), background: :numbered(214), bold: true }
 
-pub fn show(drive: Drive, scene: Scene) {
+// `way` is marked on the road, under the cars.
+pub fn show(drive: Drive, scene: Scene, way: [Trip]) {
   ui.canvas((edit frame) => {
     plan = Plan.new(drive.junction, drive.trip().entry)
     var picture = Picture.new(plan, frame, scene.student.trip.place())
     picture.draw_junction(edit frame, drive.exit)
+    for trip in way { picture.mark(edit frame, trip.place(), "● ", way_style) }
     for seen in scene.sightings() {
       draw_car(
         edit frame,

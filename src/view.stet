@@ -2,10 +2,14 @@
 import extra/term_ui as ui
 import ./app { App }
 import ./drive_view
+import ./review_view
 import ./setup_view
 
 pub fn show(edit app: App) {
-  if app.drive is some(drive) {
+  if edit app.review is some(review) {
+    review_view.show(edit review)
+    review_view.handle_keys(edit app)
+  } else if app.drive is some(drive) {
     drive_view.show(drive, app.refused)
     is_over = drive.is_over()
     drive_view.handle_keys(edit app, is_over)

@@ -102,3 +102,70 @@ test "she isn't told to go around from a lane that has to leave" {
   expect in_turbo.contains("Exit 3 is out of reach from this lane.")
     and not in_turbo.contains("around")
 }
+
+// Types each group of keys, and then lets any replay run to its end.
+fn frame_after_replays(groups: [Str]) -> tui.Frame {
+  var app = App.new(examples.all(), 1), session = ui.Session.new((80, 24))
+  for keys in groups {
+    session.send_keys(typed(keys), uses_alt: false)
+    _ = render(edit session, edit app)
+    while session.next_timeout() is some(wait) {
+      session.advance(wait)
+      _ = render(edit session, edit app)
+    }
+  }
+
+  render(edit session, edit app)
+}
+
+const around_twice = at_mill_cross + "^".repeat(5 + 24 + 16) + "e"
+
+test "the review replays the choice that lost her exit, and shows the way that was open" {
+  frame = frame_after_replays([around_twice + "r"])
+  expect sidebar(frame).contains("Turn 2: exit lost on lap 1 The whole drive")
+  expect sidebar(frame).contains(
+    "Turn 2: you kept to your lane. This was the last chance to move right for exit 3 on lap 1."
+  )
+  expect frame.text().count("●") > 20
+  expect not frame_after_replays([around_twice + "r", ">"]).text().contains("●")
+}
+
+test "the review names an earlier change of lane, an exit driven past, and a fault" {
+  left_good_lane = sidebar(frame_after_replays(["v ee tt \r > ^^ r"]))
+  expect left_good_lane.contains(
+    "Turn 2: you kept to your lane. This was the last chance to move left"
+  )
+  expect left_good_lane.contains("It began on turn 1, when you moved out of a lane that led there.")
+
+  drove_past = sidebar(frame_after_replays(["ee tt \r ^^^^ ^ ^^^^ ^ r"]))
+  expect drove_past.contains("Turn 10: you drove past exit 1. This was the place to leave.")
+
+  crossed = sidebar(frame_after_replays([at_mill_cross + "^^> r", "v"]))
+  expect crossed.contains("Turn 3: you moved right. You crossed a solid line.")
+}
+
+test "the whole drive can be replayed" {
+  ended = sidebar(frame_after_replays([around_twice + "r", "v"]))
+  expect ended.contains("That's the whole drive, with no faults.")
+}
+
+test "she can take the wheel again at the choice, and reach her exit on the first lap" {
+  second_try = sidebar(frame_after_replays([around_twice + "r", "t >^^ ^ ^^^^ ^^^^^^ ^^<^^^ e"]))
+  expect second_try.contains("Lap 1") and second_try.contains("You reached your exit. No faults.")
+}
+
+test "no keys make the view panic, on a screen of any size" (
+  choices: List<u8>,
+  columns: u8,
+  rows: u8,
+) {
+  var app = App.new(examples.all(), 1), session = ui.Session.new((columns % 100, rows % 30))
+  _ = render(edit session, edit app)
+  for choice in choices.first_items(60) {
+    events = session.active_events()
+    session.send_event(events[choice % events.size])
+    session.advance(500ms)
+    _ = render(edit session, edit app)
+    expect app.review is none or app.drive is not none
+  }
+}

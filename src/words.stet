@@ -97,6 +97,10 @@ fn exit_numbers(numbers: [Int]) -> Text {
   "exits {names[..names.size - 1].join(", ")} and {names[names.size - 1]}"
 }
 
+pub fn faults(count: Int) -> Text {
+  if count == 0 { "no faults" } else { count.with_noun("fault", "faults") }
+}
+
 pub table fault(made: Fault) -> Str {
   :marking(:solid_line)              => "You crossed a solid line."
   :marking(:ring_arrows)             => "You left from a lane that may not leave there."
