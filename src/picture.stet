@@ -34,20 +34,24 @@ pub type Picture {
   lettered: Set<(Int, Int)> = Set(),
 }
 
-// The island is in the middle of the frame, unless that would leave `focus` too near an edge.
-pub fn Picture.new(plan: Plan, frame: Frame, focus: Place) -> Picture {
+// The island is in the middle of the frame, unless that would leave one of `in_sight` too near an
+// edge. If they don't all fit, the last one wins.
+pub fn Picture.new(plan: Plan, frame: Frame, in_sight: [Place]) -> Picture {
   from plan
 
-  (column, row) = plan.centre_of(focus).cell()
-  Picture {
-    plan,
-    origin: (origin_along(frame.columns, column, 6), origin_along(frame.rows, row, 1)),
+  var x = (frame.columns - 1) / 2, y = (frame.rows - 1) / 2
+  for place in in_sight {
+    (column, row) = plan.centre_of(place).cell()
+    x = within(x + column, frame.columns, 6) - column
+    y = within(y + row, frame.rows, 1) - row
   }
+
+  Picture { plan, origin: (x, y) }
 }
 
-fn origin_along(size: Int, focus: Int, margin: Int) -> Int {
-  room = max((size - 1) / 2 - margin, 0)
-  (size - 1) / 2 - focus + focus.clamp(-room, room)
+// The nearest position that's `margin` from both ends, or the middle if there's no such position.
+fn within(position: Int, size: Int, margin: Int) -> Int {
+  if size <= 2 * margin { (size - 1) / 2 } else { position.clamp(margin, size - 1 - margin) }
 }
 
 // `exit` is picked out among the names of the roads.

@@ -3,7 +3,7 @@ import ./samples { crossroads, invented, lane_drop }
 
 fn drawn(junction: Junction, size: (Int, Int), focus: Place) -> Text {
   var frame = Frame.new(size)
-  var picture = Picture.new(Plan.new(junction, junction.entries()[0]), frame, focus)
+  var picture = Picture.new(Plan.new(junction, junction.entries()[0]), frame, [focus])
   picture.draw_junction(edit frame, junction.exits_from(0)[0])
   picture.mark(edit frame, focus, "@@", Style {})
   frame.text()

@@ -3,10 +3,12 @@ import extra/term_ui as ui
 import extra/tui { Frame, Style }
 import ./car { Sighting }
 import ./drive { Drive }
+import ./junction { Junction }
 import ./picture { Picture }
 import ./plan { Plan }
+import ./priority
 import ./scene { Scene }
-import ./trip { Trip }
+import ./trip { Move, Place, Trip }
 import ./words
 
 const student_style = Style {
@@ -22,25 +24,32 @@ const signal_style = Style { color: :numbered(16), background: :numbered(214), b
 
 // `way` is marked on the road, under the cars.
 pub fn show(drive: Drive, scene: Scene, way: [Trip]) {
-  ui.canvas((edit frame) => {
-    plan = Plan.new(drive.junction, drive.trip().entry)
-    var picture = Picture.new(plan, frame, scene.student.trip.place())
-    picture.draw_junction(edit frame, drive.exit)
-    for trip in way { picture.mark(edit frame, trip.place(), "● ", way_style) }
-    for seen in scene.sightings() {
-      draw_car(
-        edit frame,
-        picture,
-        plan,
-        seen,
-        if seen.is_moving { plan.heading(seen.place) } else { "■" },
-        driver_style,
-      )
-    }
+  ui.canvas((edit frame) => draw(edit frame, drive, scene, way))
+}
 
-    student = scene.student.seen()
-    draw_car(edit frame, picture, plan, student, plan.heading(student.place), student_style)
-  })
+fn draw(edit frame: Frame, drive: Drive, scene: Scene, way: [Trip]) {
+  plan = Plan.new(drive.junction, drive.trip().entry)
+  student = scene.student.seen()
+  var picture = Picture.new(plan, frame, cars_that_matter(drive.junction, scene) + [student.place])
+  picture.draw_junction(edit frame, drive.exit)
+  for trip in way { picture.mark(edit frame, trip.place(), "● ", way_style) }
+  for seen in scene.sightings() {
+    shape = if seen.is_moving { plan.heading(seen.place) } else { "■" }
+    draw_car(edit frame, picture, plan, seen, shape, driver_style)
+  }
+
+  draw_car(edit frame, picture, plan, student, plan.heading(student.place), student_style)
+}
+
+// A large junction doesn't fit a small screen, and she mustn't be marked for a car that's off it.
+fn cars_that_matter(junction: Junction, scene: Scene) -> List<Place> {
+  trip = scene.student.trip
+  next_places = Move.all.filter_map(move => trip.after(junction, move)).map(next => next.place())
+  scene.sightings()
+    .filter(
+      seen => next_places.any(to => priority.duty_to(junction, trip.place(), to, seen) is not none)
+    )
+    .map(seen => seen.place)
 }
 
 // A car is its shape, and then L or R if it's signalling.

@@ -29,7 +29,7 @@ pub fn show(edit app: App) {
 fn preview(setup: Setup) {
   ui.canvas((edit frame) => {
     var picture =
-      Picture.new(Plan.new(setup.junction(), setup.entry), frame, :approach(setup.entry, 0, 3))
+      Picture.new(Plan.new(setup.junction(), setup.entry), frame, [:approach(setup.entry, 0, 3)])
     picture.draw_junction(edit frame, setup.exit)
   })
 }
