@@ -3,6 +3,7 @@ import extra/term_ui as ui
 import ./app { App }
 import ./drive { Drive }
 import ./layout
+import ./route
 import ./scene_view
 import ./trip { Move }
 import ./words
@@ -75,6 +76,10 @@ fn outlook(drive: Drive) {
 
   ui.text(news, style: layout.notice)
   ui.text(advice)
+  if drive.outlook() is :later_lap and not route.lane_goes_around(drive.junction, drive.trip()) {
+    ui.text("Your lane has to leave before then, so move over first.")
+  }
+
   layout.gap()
 }
 

@@ -60,6 +60,13 @@ pub fn lane_leads_to(junction: Junction, trip: Trip, goal: Int) -> Bool {
   not trips.is_empty() and trips.all(onward => onward.lane == trip.lane)
 }
 
+// Whether the car's own lane takes it into the next lap, and not off at an exit first.
+pub fn lane_goes_around(junction: Junction, start: Trip) -> Bool {
+  var trip = start
+  while trip.lap() == start.lap() { trip = step(junction, trip, :ahead) else return false }
+  true
+}
+
 // The first lap on which the car can lawfully take an exit, or none if it never can.
 pub fn earliest_lap(junction: Junction, trip: Trip, exit: Hour) -> Int? {
   // A later lap can only differ by the lane that it starts in, and a shortest way never starts two

@@ -103,6 +103,11 @@ test "she isn't told to go around from a lane that has to leave" {
     and not in_turbo.contains("around")
 }
 
+test "she's warned if going around needs a change of lane" {
+  expect screen_after("vvvvv tt \r ^^").contains("is safe. Your lane has to leave before then")
+  expect not screen_after("vvvvv tt \r ^^>").contains("has to leave")
+}
+
 // Types each group of keys, and then lets any replay run to its end.
 fn frame_after_replays(groups: [Str]) -> tui.Frame {
   var app = App.new(examples.all(), 1), session = ui.Session.new((80, 24))
