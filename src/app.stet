@@ -15,6 +15,7 @@ pub data App {
   review: Review? = none,
   // The last key's move, if it had no road to go to.
   refused: Move? = none,
+  is_showing_help: Bool = false,
 }
 
 pub fn App.new(take junctions: List<Junction>, seed: u32) -> App {

@@ -15,6 +15,7 @@ const keys = [
   ("a d", "signal"),
   ("e", "exit"),
   ("r", "review"),
+  ("?", "help"),
   ("Esc", "back"),
 ]
 

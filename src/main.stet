@@ -26,6 +26,9 @@ type Failure { message: LogLine }
 // How long the program has to finish after a signal such as SIGTERM.
 const time_to_stop = 5s
 
+// No key needs Alt, so Esc and a quick second key count as two.
+const screen_options = ui.Options { uses_mouse: false, uses_alt: false }
+
 fn load(file: cli.File) -> Junction {
   text = io.read_text(file.path()) catch e { fail Failure { message: "{e}" } }
   description.parse(text) catch mistake {
@@ -38,7 +41,7 @@ fn load(file: cli.File) -> Junction {
 // Takes over the terminal, runs the view until it ends, and then puts the terminal back.
 fn run_on_screen(edit app: App) -> ui.Ending {
   (ending, received) = terminal.full_screen(time_to_stop, screen => with ScreenIo = screen.io() {
-    ui.run(edit app, (edit draft, edit provider) => with ui.View = edit provider {
+    ui.run(edit app, screen_options, (edit draft, edit provider) => with ui.View = edit provider {
       view.show(edit draft)
     })
   })

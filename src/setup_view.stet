@@ -7,7 +7,7 @@ import ./plan { Plan }
 import ./setup { Setup }
 import ./words
 
-const keys = [("↑↓", "junction"), ("Enter", "drive"), ("q", "quit")]
+const keys = [("↑↓", "junction"), ("Enter", "drive"), ("?", "help"), ("q", "quit")]
 
 pub fn show(edit app: App) {
   layout.screen(keys, () => {

@@ -2,6 +2,7 @@
 import extra/term_ui as ui
 import ./app { App }
 import ./drive_view
+import ./help_view
 import ./review_view
 import ./setup_view
 
@@ -18,4 +19,6 @@ pub fn show(edit app: App) {
   }
 
   if ui.is_pressed(:char('q')) { ui.quit() }
+  if ui.is_pressed(:char('?')) { app.is_showing_help = true }
+  if app.is_showing_help and help_view.show() { app.is_showing_help = false }
 }

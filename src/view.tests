@@ -174,3 +174,9 @@ test "no keys make the view panic, on a screen of any size" (
     expect app.review is none or app.drive is not none
   }
 }
+
+test "the help fits a small screen, and keys don't drive the car while it's open" {
+  help = frame_after_replays([at_mill_cross + "? ^^"]).text()
+  expect help.contains("Cars, moving and stopped") and help.contains("a fault.")
+  expect screen_after(at_mill_cross + "? ^^ ?") == screen_after(at_mill_cross)
+}

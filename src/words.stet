@@ -63,7 +63,7 @@ pub fn markings(junction: Junction, trip: Trip) -> List<Text> {
     lines.push(match road.priority {
       :ring => "{where_at}: give way to the ring."
       :stop => "{where_at}: stop, then give way."
-      :entering => "{where_at}: the ring gives way."
+      :entering => "{where_at}: the ring gives way to you."
     })
   } else if trip.is_at_exit(junction) {
     lines.push("Here: {exit_name(junction, trip.entry, trip.hour())}.")
