@@ -88,8 +88,25 @@ pub fn Junction.entries(self) -> List<Hour> {
 
 // The roads that lead out, in the order that a driver from `entry` comes to them.
 pub fn Junction.exits_from(self, entry: Hour) -> List<Hour> {
+  // Every way out is there, and nothing else is.
+  claim every hour: Hour { result.has(hour) == @has_exit(hour) }
+
+  // Each has one exit before it for every way out that's nearer to the entry.
+  claim every index, exit in result {
+    index + 1 == @exits_within(entry, hours_between(entry, exit))
+  }
+
   var exits = List<Hour>()
   for hours in 1..13 {
+    invariant exits.size == @exits_within(entry, hours - 1)
+    invariant every hour: Hour {
+      exits.has(hour) == (@has_exit(hour) and hours_between(entry, hour) < hours)
+    }
+
+    invariant every index, exit in exits {
+      index + 1 == @exits_within(entry, hours_between(entry, exit))
+    }
+
     hour = hour_after(entry, hours)
     if @has_exit(hour) { exits.push(hour) }
   }
@@ -99,8 +116,22 @@ pub fn Junction.exits_from(self, entry: Hour) -> List<Hour> {
 
 // The number that a driver from `entry` gives to the exit at `hour`. The first exit is 1.
 pub fn Junction.exit_number(self, entry: Hour, hour: Hour) -> Size? {
+  claim (result is not none) == @has_exit(hour)
+  claim if result is some(number) { number == @exits_within(entry, hours_between(entry, hour)) }
+
   (try @exits_from(entry).find(hour)) + 1
 }
 
 // How far it is around the ring from one road to another. Back to the same road is a whole lap.
-pub fn hours_between(entry: Hour, exit: Hour) -> Int { (exit - entry + 11) % 12 + 1 }
+pub fn hours_between(entry: Hour, exit: Hour) -> Int {
+  claim 1 <= result <= 12 and (entry + result) % 12 == exit
+
+  (exit - entry + 11) % 12 + 1
+}
+
+// How many ways out a driver from `entry` comes to in that many hours around the ring.
+pub spec fn Junction.exits_within(self, entry: Hour, hours: Int) -> Int {
+  range_list(1, hours + 1).count(step => {
+    @roads[(entry + step).floor_mod(12)] is some(road) and road.exit_lanes > 0
+  })
+}

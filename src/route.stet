@@ -2,22 +2,71 @@
 // can always wait for a gap.
 //
 // A *goal* is an exit on one particular lap, given as the value of `Trip.along` there.
-import ./junction { Hour, Junction, max_lanes }
+part route_proofs
+
+import ./junction { Hour, Junction, hours_between, max_lanes }
 import ./trip { Move, Trip, along_at_exit }
 
+// Whether lawful moves can take the car off the ring at the goal. route_proofs.stet shows that this
+// covers every list of moves.
+pub spec fn has_way(junction: Junction, trip: Trip, goal: Int) -> Bool {
+  decreases max(goal - trip.along, 0)
+
+  if trip.has_left() or trip.along > goal { return false }
+  if trip.along == goal { return trip.after_lawful(junction, :leave) is not none }
+  (step(junction, trip, :ahead) is some(ahead) and has_way(junction, ahead, goal))
+    or (step(junction, trip, :outward) is some(outward) and has_way(junction, outward, goal))
+    or (step(junction, trip, :inward) is some(inward) and has_way(junction, inward, goal))
+}
+
+pub spec fn has_way_on_lap(junction: Junction, trip: Trip, exit: Hour, lap: Int) -> Bool {
+  has_way(junction, trip, 2 * (hours_between(trip.entry, exit) - 1) + 24 * lap)
+}
+
 pub fn can_reach(junction: Junction, trip: Trip, goal: Int) -> Bool {
+  claim result == has_way(junction, trip, goal)
+
   if trip.has_left() or trip.along > goal { return false }
 
   // Every way that the car could lawfully be, one length after another.
   var trips: List<Trip> = [trip]
-  for _ in trip.along..goal { trips = one_length_on(junction, trips) }
+  for along in trip.along..goal {
+    invariant every here in trips { here.along == along and not here.has_left() }
+    invariant (any here in trips { has_way(junction, here, goal) }) == has_way(junction, trip, goal)
+
+    trips = one_length_on(junction, trips)
+  }
 
   trips.any(arrived => arrived.after_lawful(junction, :leave) is not none)
 }
 
 fn one_length_on(junction: Junction, trips: [Trip]) -> List<Trip> {
+  claim every next in result {
+    any trip in trips { is_step(junction, trip, next) }
+  }
+
+  claim every trip in trips {
+    every move: Move {
+      if move is :ahead | :outward | :inward and step(junction, trip, move) is some(next) {
+        result.has(next)
+      }
+    }
+  }
+
   var onward = List<Trip>()
-  for trip in trips {
+  for done, trip in trips {
+    invariant every next in onward {
+      any from in trips { is_step(junction, from, next) }
+    }
+
+    invariant every from in trips[..done] {
+      every move: Move {
+        if move is :ahead | :outward | :inward and step(junction, from, move) is some(next) {
+          onward.has(next)
+        }
+      }
+    }
+
     if step(junction, trip, :ahead) is some(next) { onward.push_unique(next) }
     if step(junction, trip, :outward) is some(next) { onward.push_unique(next) }
     if step(junction, trip, :inward) is some(next) { onward.push_unique(next) }
@@ -69,6 +118,12 @@ pub fn lane_goes_around(junction: Junction, start: Trip) -> Bool {
 
 // The first lap on which the car can lawfully take an exit, or none if it never can.
 pub fn earliest_lap(junction: Junction, trip: Trip, exit: Hour) -> Int? {
+  claim if result is some(lap) {
+    lap >= trip.lap() and has_way_on_lap(junction, trip, exit, lap)
+  }
+
+  claim (result == trip.lap()) == has_way_on_lap(junction, trip, exit, trip.lap())
+
   // A later lap can only differ by the lane that it starts in, and a shortest way never starts two
   // laps in the same lane.
   for lap in trip.lap()..trip.lap() + max_lanes + 1 {

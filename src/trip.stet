@@ -57,6 +57,9 @@ pub fn Trip.place(self) -> Place {
 
 // The value of `along` at which a car from `entry` comes to an exit on the given lap.
 pub fn along_at_exit(entry: Hour, exit: Hour, lap: Int) -> Int {
+  claim result / lap_lengths == lap or lap < 0
+  claim (2 * entry + 1 + result + 1).floor_mod(lap_lengths) == 2 * exit
+
   2 * (hours_between(entry, exit) - 1) + lap * lap_lengths
 }
 
@@ -66,6 +69,9 @@ pub fn Trip.exits_passed(self, junction: Junction) -> Size {
 }
 
 pub fn Trip.is_at_exit(self, junction: Junction) -> Bool {
+  // The ring meets each exit just where the count from her entry puts it, on every lap.
+  claim if result { @along == along_at_exit(@entry, @hour(), @lap()) }
+
   @is_on_ring() and @spot() % 2 == 1 and junction.has_exit(@hour())
 }
 
