@@ -25,6 +25,19 @@ pub type Drive {
   pub readonly scene: Scene,
   pub readonly turns: List<Turn> = [],
 }
+  // A move that's blamed for losing her exit did lose it.
+  claim every index, turn in @turns {
+    if turn.lost_lap is some(lap) {
+      after = if index + 1 < @turns.size {
+        @turns[index + 1].before.student.trip
+      } else {
+        @scene.student.trip
+      }
+
+      route.has_way_on_lap(@junction, turn.before.student.trip, @exit, lap)
+        and not route.has_way_on_lap(@junction, after, @exit, lap)
+    }
+  }
 
 pub fn Drive.new(
   take junction: Junction,
@@ -33,6 +46,8 @@ pub fn Drive.new(
   traffic: Traffic,
   seed: Int,
 ) -> Drive {
+  claim identical(result.scene, Scene.new(junction, entry, traffic, seed))
+
   scene = Scene.new(junction, entry, traffic, seed)
   Drive { junction, exit, scene }
 }
@@ -53,6 +68,8 @@ pub fn Drive.scene_at(self, turn: Size) -> read Scene {
 pub fn Drive.goal(self, lap: Int) -> Int { along_at_exit(@trip().entry, @exit, lap) }
 
 pub fn Drive.outlook(self) -> Outlook {
+  claim (result is :this_lap) == route.has_way_on_lap(@junction, @trip(), @exit, @trip().lap())
+
   lap = route.earliest_lap(@junction, @trip(), @exit) else return :out_of_reach
   if lap == @trip().lap() { :this_lap } else { :later_lap }
 }
@@ -65,6 +82,13 @@ pub fn Drive.signal(edit self, signal: Signal) {
 // Takes a turn. Returns false, and changes nothing, if there's no road where the move would go.
 pub fn Drive.play(edit self, move: Move) -> Bool {
   require not @is_over()
+
+  // A move that loses her exit for this lap is always recorded as the cause.
+  spec lap = (old @trip()).lap()
+  spec had_way = route.has_way_on_lap(old @junction, old @trip(), old @exit, lap)
+  claim if had_way and not route.has_way_on_lap(@junction, @trip(), @exit, lap) {
+    @has_arrived() or @turns.last()?.lost_lap == lap
+  }
 
   next = @scene.after(@junction, move) else return false
   faults = judge.faults(@junction, @scene.student, @scene.sightings(), move)
@@ -84,4 +108,19 @@ fn lap_lost(junction: Junction, exit: Hour, before: Trip, after: Trip) -> Int? {
   if after.has_left() and after.hour() == exit { return none }
   lap = try route.earliest_lap(junction, before, exit)
   if route.can_reach(junction, after, along_at_exit(before.entry, exit, lap)) { none } else { lap }
+}
+
+// Two drives that differ only in her exit have the same traffic and the same faults after any move.
+pub fn exit_stays_hidden(take one: Drive, take other: Drive, move: Move) -> ProofOnly<Bool> {
+  require not one.is_over()
+  proved require identical(one.junction, other.junction) and identical(one.scene, other.scene)
+  claim result
+
+  was_played = one.play(move)
+  other_was_played = other.play(move)
+  proof_only(
+    was_played == other_was_played
+      and identical(one.scene, other.scene)
+      and (not was_played or one.turns.last()?.faults == other.turns.last()?.faults)
+  )
 }

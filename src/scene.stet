@@ -27,6 +27,11 @@ pub type Scene {
   traffic: Traffic,
   rng: random.Rng,
 }
+  // No two cars are ever in the same place.
+  claim every driver in @drivers { driver.car.trip.place() != @student.trip.place() }
+  claim every i, one in @drivers {
+    every j, other in @drivers { i == j or one.car.trip.place() != other.car.trip.place() }
+  }
 
 // The student starts in the kerb lane, at the far end of her road.
 pub fn Scene.new(junction: Junction, entry: Hour, traffic: Traffic, seed: Int) -> Scene {
