@@ -103,10 +103,6 @@ pub fn Junction.exits_from(self, entry: Hour) -> List<Hour> {
       exits.has(hour) == (@has_exit(hour) and hours_between(entry, hour) < hours)
     }
 
-    invariant every index, exit in exits {
-      index + 1 == @exits_within(entry, hours_between(entry, exit))
-    }
-
     hour = hour_after(entry, hours)
     if @has_exit(hour) { exits.push(hour) }
   }

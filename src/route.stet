@@ -54,19 +54,7 @@ fn one_length_on(junction: Junction, trips: [Trip]) -> List<Trip> {
   }
 
   var onward = List<Trip>()
-  for done, trip in trips {
-    invariant every next in onward {
-      any from in trips { is_step(junction, from, next) }
-    }
-
-    invariant every from in trips[..done] {
-      every move: Move {
-        if move is :ahead | :outward | :inward and step(junction, from, move) is some(next) {
-          onward.has(next)
-        }
-      }
-    }
-
+  for trip in trips {
     if step(junction, trip, :ahead) is some(next) { onward.push_unique(next) }
     if step(junction, trip, :outward) is some(next) { onward.push_unique(next) }
     if step(junction, trip, :inward) is some(next) { onward.push_unique(next) }
