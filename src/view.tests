@@ -72,7 +72,7 @@ test "a is always the left signal, and d the right" {
 }
 
 test "she's told of a fault, a move that has no road, and leaving by another exit" {
-  expect screen_after(at_mill_cross + "^^>").contains("You crossed a solid line.")
+  expect screen_after(at_mill_cross + "^^>").contains("You steered across a solid line.")
   expect screen_after(at_mill_cross + "<").contains("There's no lane on that side.")
   expect screen_after(at_mill_cross + "e").contains("There's no exit here.")
   expect screen_after(at_mill_cross + "^^^^ ^ ^^^^ e ^").contains("You left by exit 1 instead.")
@@ -146,7 +146,7 @@ test "the review names an earlier change of lane, an exit driven past, and a fau
   expect drove_past.contains("Turn 10: you drove past exit 1. This was the place to leave.")
 
   crossed = sidebar(frame_after_replays([at_mill_cross + "^^> r", "v"]))
-  expect crossed.contains("Turn 3: you moved right. You crossed a solid line.")
+  expect crossed.contains("Turn 3: you moved right. You steered across a solid line.")
 }
 
 test "the whole drive can be replayed" {

@@ -102,7 +102,7 @@ pub fn faults(count: Int) -> Text {
 }
 
 pub table fault(made: Fault) -> Str {
-  :marking(:solid_line)              => "You crossed a solid line."
+  :marking(:solid_line)              => "You steered across a solid line."
   :marking(:ring_arrows)             => "You left from a lane that may not leave there."
   :marking(:entry_arrows)            => "You took an exit that your entry lane's arrows didn't show."
   :stop_line                         => "You didn't stop at the stop line."
