@@ -83,6 +83,17 @@ pub fn Drive.signal(edit self, signal: Signal) {
 pub fn Drive.play(edit self, move: Move) -> Bool {
   require not @is_over()
 
+  // Any move that has a road is played, and is marked as the judge says.
+  claim result == ((old @trip()).after(old @junction, move) is not none)
+  claim if result {
+    (old @scene).after(@junction, move) is some(next) and identical(@scene, next)
+  }
+
+  claim if result {
+    @turns.last()?.faults
+      == judge.faults(@junction, (old @scene).student, (old @scene).sightings(), move)
+  }
+
   // A move that loses her exit for this lap is always recorded as the cause.
   spec lap = (old @trip()).lap()
   spec had_way = route.has_way_on_lap(old @junction, old @trip(), old @exit, lap)

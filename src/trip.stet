@@ -70,7 +70,17 @@ pub fn Trip.exits_passed(self, junction: Junction) -> Size {
 
 pub fn Trip.is_at_exit(self, junction: Junction) -> Bool {
   // The ring meets each exit just where the count from her entry puts it, on every lap.
-  claim if result { @along == along_at_exit(@entry, @hour(), @lap()) }
+  claim if result {
+    junction.has_exit(@hour()) and @along == along_at_exit(@entry, @hour(), @lap())
+  }
+
+  claim every exit: Hour {
+    if @is_on_ring()
+        and junction.has_exit(exit)
+        and @along % lap_lengths == 2 * (hours_between(@entry, exit) - 1) {
+      result and @hour() == exit
+    }
+  }
 
   @is_on_ring() and @spot() % 2 == 1 and junction.has_exit(@hour())
 }
