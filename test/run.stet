@@ -1,37 +1,18 @@
-// Types into the built program, PROGRAM, on a terminal of its own, and checks what it draws.
-//
-// Keep this to starting, a key or two and quitting. Test whole screens with a ui.Session.
+// Misses an exit in the built program, goes around, and watches the review.
 import exec
-import net
 import settings
-import tasks
-import extra/tui
-
-// Plays the program's output on `screen`, which is a terminal emulator, until that shows `text`.
-fn wait_for(terminal: net.Conn, edit screen: tui.Pane, text: Str) {
-  while not screen.frame(0).text().contains(text) {
-    output = tasks.limit_waits(10s, () => terminal.next()) catch _ { none }
-    _ = screen.push(output else panic("it didn't show {text}, but {screen.frame(0).text()}"))
-  }
-}
+import ./player { Player, on_terminal, up }
 
 fn main() {
   program = settings.program("PROGRAM") else panic("PROGRAM isn't set")
-  options = exec.Start {
-    input: :terminal,
-    output: :terminal,
-    rows: 24,
-    columns: 80,
-    input_permit: exec.any_input(),
-  }
-
-  :started(child) = exec.start(program, options) else panic("it didn't start")
+  :started(child) = exec.start(program, on_terminal(80, 24)) else panic("it didn't start")
   terminal = Exec.stream(child, :input) else panic("it has no terminal")
-  var screen = tui.Pane.new(80, 24, 0)
-  wait_for(terminal, edit screen, "Village Green")
-  terminal.add("q".bytes)
-
-  // Read to the end, since it can't end while the terminal's buffer is full.
-  while tasks.limit_waits(10s, () => terminal.next()) is not none {}
+  var player = Player.new(terminal, 80, 24)
+  player.press("", "Village Green")
+  player.press("tt\r", "Take exit 3, Orchard Way")
+  player.press(up.repeat(22), "Going once more around is safe.")
+  player.press(up.repeat(23) + "e", "You reached your exit.")
+  player.press("r", "This was the place to leave.")
+  player.quit()
   if not exec.wait_for_end(child) is :exited(0) { panic("it didn't end cleanly") }
 }
