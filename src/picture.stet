@@ -179,7 +179,7 @@ fn Picture.draw_approach_arrows(self, edit frame: Frame) {
   exits = @plan.junction.exits_from(@plan.entry)
   for lane, numbers in @plan.junction.road(@plan.entry).arrows {
     for index, number in numbers {
-      place = Place.approach(@plan.entry, lane, index % 5 + 1)
+      place = Place.approach(@plan.entry, lane, index + 1)
       @mark(edit frame, place, "{@plan.arrow_to_exit(exits[number - 1])}{number}", Style {
         color: paint,
       })

@@ -1,5 +1,5 @@
 import ./junction { Junction }
-import ./samples { crossroads, invented, lane_drop }
+import ./samples { crossroads, described, invented, lane_drop }
 
 fn drawn(junction: Junction, size: (Int, Int), focus: Place) -> Text {
   var frame = Frame.new(size)
@@ -25,4 +25,10 @@ test "the picture follows her car, whatever the size of the screen" (
   size = (2 + columns % 70, 1 + rows % 30)
   expect drawn(junction, size, :approach(junction.entries()[0], 0, 5)).contains("@@")
   expect drawn(junction, size, :ring(seed % 24, 0)).contains("@@")
+}
+
+test "a lane that's for all six exits has all six arrows" {
+  roads = [2, 4, 6, 8, 10, 12].map(hour => "road {hour} Road\n").join("")
+  text = drawn(described("name Six\ndrive left\nlanes 1\n{roads}"), (80, 34), :ring(5, 0))
+  for arrow in ["↙1", "↖2", "↑3", "↗4", "↘5", "↓6"] { expect text.contains(arrow) }
 }
