@@ -13,3 +13,18 @@
 5. I'm marked only for breaking this junction's markings or priorities, whichever exit I was asked to take.
 6. Other drivers can't read my mind. They see where my car is and how it signals, and never where I'm going.
 7. Nothing moves while I think, and two cars are never in the same place.
+
+## Other rules
+- A lap of the ring is 24 lengths, and begins again where she joined it. The count of exits passed starts again with it.
+- An approach is five lengths. She starts at its far end in the kerb lane, and each approach lane leads into the ring lane that's as far from the kerb.
+- She's only offered exits that she can take on her first lap.
+- The gaps that she has to leave are those on the help screen. Another car's signal counts only if its lane may take that exit.
+- A move that breaks a rule is made, and marked. If a car is in the way she stays where she is, the turn passes, and the attempt is still judged.
+- A move with no road to go to is refused. It takes no turn, and isn't marked.
+- A signal takes no turn, and stays on until she cancels it.
+- Going ahead in a lane that has to leave takes the exit. That's never a fault against her entry lane's arrows.
+- A drive ends as soon as she leaves the ring, by any exit.
+- Traffic never puts an exit out of reach, since she can wait for a gap, even on the ring.
+- Other drivers keep the rules that she's judged by. One who misses a lane change goes around, and then takes any exit.
+- Trying again from the review forgets the later turns and their faults. The same moves then meet the same traffic.
+- Swapping the side of the road mirrors the junction, for this run only. Nothing is saved.
