@@ -18,7 +18,14 @@ const student_style = Style {
   reverse: true,
 }
 
-const driver_style = Style { color: :numbered(16), background: :numbered(250), bold: true }
+// The underline tells a car from a painted arrow on a screen that has no colour.
+const driver_style = Style {
+  color: :numbered(16),
+  background: :numbered(250),
+  bold: true,
+  underline: true,
+}
+
 const way_style = Style { color: :numbered(46), bold: true }
 const signal_style = Style { color: :numbered(16), background: :numbered(214), bold: true }
 
