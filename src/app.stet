@@ -48,13 +48,28 @@ pub fn App.signal(edit self, side: Side) {
 }
 
 pub fn App.open_review(edit self) {
+  claim identical(self, App { ..old self, review: @review })
+  claim if @drive is some(drive) { @review is some(review) and identical(review.drive, drive) }
+
   if @drive is some(drive) { @review = Review.new(drive) }
 }
 
 // Gives her the wheel at the moment that the review is showing.
 pub fn App.try_again(edit self) {
+  claim @review is none and identical(@setup, old @setup) and @seed == old @seed
+  claim if old @review is some(review) {
+    @drive is some(drive)
+      and identical(drive.scene, review.scene())
+      and identical(drive.turns, review.drive.turns[..review.turn])
+      and identical(drive.junction, review.drive.junction)
+      and drive.exit == review.drive.exit
+  } else {
+    identical(self, old self)
+  }
+
   review = @review.take() else return
-  edit drive = @drive else panic("a review is of the current drive")
+  var drive = review.drive
   drive.rewind(review.turn)
+  @drive = drive
   @refused = none
 }

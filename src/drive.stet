@@ -25,6 +25,9 @@ pub type Drive {
   pub readonly scene: Scene,
   pub readonly turns: List<Turn> = [],
 }
+  // Nothing that she does changes the junction or her exit.
+  claim every method { identical(@junction, old @junction) and @exit == old @exit }
+
   // A move that's blamed for losing her exit did lose it.
   claim every index, turn in @turns {
     if turn.lost_lap is some(lap) {
@@ -47,6 +50,8 @@ pub fn Drive.new(
   seed: Int,
 ) -> Drive {
   claim identical(result.scene, Scene.new(junction, entry, traffic, seed))
+  claim identical(result.junction, junction) and result.exit == exit and result.turns.is_empty()
+  claim result.trip() == Trip.start(entry, 0)
 
   scene = Scene.new(junction, entry, traffic, seed)
   Drive { junction, exit, scene }
@@ -76,6 +81,11 @@ pub fn Drive.outlook(self) -> Outlook {
 
 // Giving the same signal again cancels it.
 pub fn Drive.signal(edit self, signal: Signal) {
+  // A signal moves nobody, and takes no turn.
+  claim identical(@turns, old @turns)
+  claim @scene.is_signalled(old @scene)
+  claim @scene.student.signal == if (old @scene).student.signal == signal { :off } else { signal }
+
   @scene.set_signal(if @scene.student.signal == signal { :off } else { signal })
 }
 
@@ -92,6 +102,15 @@ pub fn Drive.play(edit self, move: Move) -> Bool {
   claim if result {
     @turns.last()?.faults
       == judge.faults(@junction, (old @scene).student, (old @scene).sightings(), move)
+  }
+
+  // A refused move changes nothing. Any other adds one turn to the record, and alters no other.
+  claim if not result { identical(self, old self) }
+  claim if result {
+    @turns.last() is some(turn)
+      and identical(@turns, old @turns + [turn])
+      and identical(turn.before.value, old @scene)
+      and turn.move == move
   }
 
   // A move that loses her exit for this lap is always recorded as the cause.
@@ -111,6 +130,12 @@ pub fn Drive.play(edit self, move: Move) -> Bool {
 
 // Forgets a turn and all those after it, so that she can drive them again in the same traffic.
 pub fn Drive.rewind(edit self, turn: Size) {
+  claim identical(@turns, (old @turns)[..turn])
+  claim identical(
+    @scene,
+    if turn == (old @turns).size { old @scene } else { (old @turns)[turn].before.value },
+  )
+
   @scene = @scene_at(turn)
   @turns.truncate(turn)
 }

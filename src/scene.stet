@@ -47,11 +47,34 @@ pub fn Scene.is_free(self, place: Place) -> Bool {
 }
 
 // Signalling doesn't take a turn.
-pub fn Scene.set_signal(edit self, signal: Signal) { @student.signal = signal }
+pub fn Scene.set_signal(edit self, signal: Signal) {
+  claim @is_signalled(old self) and @student.signal == signal
+
+  @student.signal = signal
+}
+
+// Whether this is the same moment as `before`, apart from the student's signal.
+pub spec fn Scene.is_signalled(self, before: Scene) -> Bool {
+  @student == Car { ..before.student, signal: @student.signal }
+    and identical(@drivers, before.drivers)
+    and identical(@responses, before.responses)
+    and @traffic == before.traffic
+    and identical(@rng, before.rng)
+}
 
 // One turn: the student moves, and then everyone else does. She stays where she is if a car is in
 // the way. Returns none if there's no road where the move would go.
 pub fn Scene.after(self, junction: Junction, move: Move) -> Scene? {
+  claim (result is none) == (@student.trip.after(junction, move) is none)
+
+  // Her car does just what she asked, unless another is in the way.
+  claim if result is some(scene) and @student.trip.after(junction, move) is some(asked) {
+    is_blocked = any driver in @drivers { driver.car.trip.place() == asked.place() }
+    scene.student.trip == (if is_blocked { @student.trip } else { asked })
+      and scene.student.signal == @student.signal
+      and scene.student.is_moving == (scene.student.trip != @student.trip)
+  }
+
   next = try @student.trip.after(junction, move)
   var scene = self
   scene.student.is_moving = @is_free(next.place())
