@@ -1,4 +1,6 @@
 // The state of the interface. It knows nothing about the terminal.
+part app_proofs
+
 import ./drive { Drive }
 import ./junction { Junction, Side }
 import ./review { Review }

@@ -146,6 +146,19 @@ fn lap_lost(junction: Junction, exit: Hour, before: Trip, after: Trip) -> Int? {
   if route.can_reach(junction, after, along_at_exit(before.entry, exit, lap)) { none } else { lap }
 }
 
+// Whether two drives have the same junction, traffic, moves and faults, now and on every earlier
+// turn. Only her exit, and which moves lost it, may differ.
+pub spec fn Drive.looks_like(self, other: Drive) -> Bool {
+  identical(@junction, other.junction)
+    and identical(@scene, other.scene)
+    and @turns.size == other.turns.size
+    and every index, turn in @turns {
+      identical(turn.before.value, other.turns[index].before.value)
+        and turn.move == other.turns[index].move
+        and turn.faults == other.turns[index].faults
+    }
+}
+
 // Two drives that differ only in her exit have the same traffic and the same faults after any move.
 pub fn exit_stays_hidden(take one: Drive, take other: Drive, move: Move) -> ProofOnly<Bool> {
   require not one.is_over()
