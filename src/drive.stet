@@ -75,6 +75,10 @@ pub fn Drive.goal(self, lap: Int) -> Int { along_at_exit(@trip().entry, @exit, l
 pub fn Drive.outlook(self) -> Outlook {
   claim (result is :this_lap) == route.has_way_on_lap(@junction, @trip(), @exit, @trip().lap())
 
+  // She's told to give up her exit only when no number of laps would bring her to it.
+  claim (result is :out_of_reach)
+    == every lap: Int { not route.has_way_on_lap(@junction, @trip(), @exit, lap) }
+
   lap = route.earliest_lap(@junction, @trip(), @exit) else return :out_of_reach
   if lap == @trip().lap() { :this_lap } else { :later_lap }
 }

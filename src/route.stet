@@ -10,6 +10,7 @@ import ./trip { Move, Trip, along_at_exit }
 // Whether lawful moves can take the car off the ring at the goal. route_proofs.stet shows that this
 // covers every list of moves.
 pub spec fn has_way(junction: Junction, trip: Trip, goal: Int) -> Bool {
+  claim if result { goal >= 0 and goal >= trip.along and not trip.has_left() }
   decreases max(goal - trip.along, 0)
 
   if trip.has_left() or trip.along > goal { return false }
@@ -112,9 +113,18 @@ pub fn earliest_lap(junction: Junction, trip: Trip, exit: Hour) -> Int? {
 
   claim (result == trip.lap()) == has_way_on_lap(junction, trip, exit, trip.lap())
 
+  // No lap is overlooked, however far off it is.
+  claim every lap: Int {
+    if has_way_on_lap(junction, trip, exit, lap) { result is some(first) and first <= lap }
+  } by {
+    a_way_is_never_far_off(junction, trip, exit, lap)
+  }
+
   // A later lap can only differ by the lane that it starts in, and a shortest way never starts two
   // laps in the same lane.
   for lap in trip.lap()..trip.lap() + max_lanes + 1 {
+    invariant every earlier in trip.lap()..lap { not has_way_on_lap(junction, trip, exit, earlier) }
+
     if can_reach(junction, trip, along_at_exit(trip.entry, exit, lap)) { return lap }
   }
 
