@@ -31,16 +31,40 @@ pub type Drive {
   // A move that's blamed for losing her exit did lose it.
   claim every index, turn in @turns {
     if turn.lost_lap is some(lap) {
-      after = if index + 1 < @turns.size {
-        @turns[index + 1].before.student.trip
-      } else {
-        @scene.student.trip
-      }
-
       route.has_way_on_lap(@junction, turn.before.student.trip, @exit, lap)
-        and not route.has_way_on_lap(@junction, after, @exit, lap)
+        and not route.has_way_on_lap(@junction, @trip_at(index + 1), @exit, lap)
     }
   }
+
+  // Every move that loses the first lap on which she could take her exit is blamed, and no other.
+  claim every index, turn in @turns {
+    every lap: Int {
+      (turn.lost_lap == lap)
+        == loses_lap(@junction, @exit, turn.before.student.trip, @trip_at(index + 1), lap)
+    }
+  }
+
+  // The record has no gaps: each move either takes her to the next moment, or leaves her in place.
+  claim every index, turn in @turns {
+    before = turn.before.student.trip
+    after = @trip_at(index + 1)
+    not before.has_left()
+      and before.entry == @scene.student.trip.entry
+      and (after == before or before.after(@junction, turn.move) == after)
+  }
+
+// Where her car is before a turn, or where it is now if there's no such turn.
+pub spec fn Drive.trip_at(self, turn: Int) -> Trip {
+  if 0 <= turn < @turns.size { @turns[turn].before.student.trip } else { @scene.student.trip }
+}
+
+// Whether a move from `before` to `after` throws away her first chance at the exit, on that lap.
+pub spec fn loses_lap(junction: Junction, exit: Hour, before: Trip, after: Trip, lap: Int) -> Bool {
+  route.has_way_on_lap(junction, before, exit, lap)
+    and (every earlier in 0..lap { not route.has_way_on_lap(junction, before, exit, earlier) })
+    and not route.has_way_on_lap(junction, after, exit, lap)
+    and not (after.has_left() and after.hour() == exit)
+}
 
 pub fn Drive.new(
   take junction: Junction,
@@ -145,9 +169,30 @@ pub fn Drive.rewind(edit self, turn: Size) {
 }
 
 fn lap_lost(junction: Junction, exit: Hour, before: Trip, after: Trip) -> Int? {
+  claim if after.entry == before.entry {
+    every lap: Int {
+      (result == lap) == loses_lap(junction, exit, before, after, lap)
+    }
+  }
+
   if after.has_left() and after.hour() == exit { return none }
   lap = try route.earliest_lap(junction, before, exit)
   if route.can_reach(junction, after, along_at_exit(before.entry, exit, lap)) { none } else { lap }
+}
+
+// If her exit was in reach on the first lap, and no move is blamed, then it still is.
+pub proof fn no_exit_is_lost_without_a_cause(drive: Drive, turn: Size) {
+  require turn <= drive.turns.size and drive.turns.all(each => each.lost_lap is none)
+  require route.has_way_on_lap(drive.junction, drive.trip_at(turn), drive.exit, 0)
+
+  claim drive.has_arrived() or route.has_way_on_lap(drive.junction, drive.trip(), drive.exit, 0)
+  decreases drive.turns.size - turn
+
+  if turn < drive.turns.size {
+    (before, after) = (drive.trip_at(turn), drive.trip_at(turn + 1))
+    prove not loses_lap(drive.junction, drive.exit, before, after, 0)
+    if not after.has_left() { no_exit_is_lost_without_a_cause(drive, turn + 1) }
+  }
 }
 
 // Whether two drives have the same junction, traffic, moves and faults, now and on every earlier

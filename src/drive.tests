@@ -111,6 +111,11 @@ test "in a lane that has to leave, there's no going around again" {
   expect driven(lane_drop(), 6, "aaaa a aaaa aa").outlook() is :out_of_reach
 }
 
+test "a move that loses a later lap is recorded, even before that lap has begun" {
+  drive = driven(lane_drop(), 6, "aaaa a aaaa a")
+  expect drive.trip().lap() == 0 and drive.turns.last()?.lost_lap == 1
+}
+
 test "after a rewind, the same moves meet the same traffic" (seed: u16) {
   var drive = Drive.new(crossroads(), 6, east, :busy, seed)
   for move in moves("aaaa ww a aaa") { expect drive.play(move) }
