@@ -70,8 +70,41 @@ fn step(junction: Junction, trip: Trip, move: Move) -> Trip? {
   if next.has_left() { none } else { next }
 }
 
+// Whether a move breaks no marking, and either leaves at the goal or goes on along a way to it.
+pub spec fn keeps_way(junction: Junction, trip: Trip, move: Move, goal: Int) -> Bool {
+  trip.after_lawful(junction, move) is some(next)
+    and if trip.along == goal {
+      next.has_left() and next.along == goal
+    } else {
+      next.along == trip.along + 1 and has_way(junction, next, goal)
+    }
+}
+
+// Whether one lawful move after another takes the car through `trips`, and off the ring at the
+// goal.
+pub spec fn is_way(junction: Junction, start: Trip, trips: [Trip], goal: Int) -> Bool {
+  trips.last() is some(end)
+    and end.has_left()
+    and end.along == goal
+    and end.entry == start.entry
+    and is_lawful_path(junction, start, trips)
+}
+
+spec fn is_lawful_path(junction: Junction, start: Trip, trips: [Trip]) -> Bool {
+  every index, to in trips {
+    from = if index == 0 { start } else { trips[index - 1] }
+    not from.has_left() and any move: Move { from.after_lawful(junction, move) == to }
+  }
+}
+
 // The next move on a way to the goal, which changes lanes no sooner than it has to.
 pub fn next_move(junction: Junction, trip: Trip, goal: Int) -> Move? {
+  claim (result is not none) == has_way(junction, trip, goal)
+  claim if result is some(move) { keeps_way(junction, trip, move, goal) }
+
+  // She's only told to change lanes when going ahead would lose the way.
+  claim if result == :outward or result == :inward { not keeps_way(junction, trip, :ahead, goal) }
+
   if trip.along == goal {
     return if can_reach(junction, trip, goal) { :leave } else { none }
   }
@@ -83,8 +116,23 @@ pub fn next_move(junction: Junction, trip: Trip, goal: Int) -> Move? {
 
 // Where the car would be after each move of a way to the goal. It's empty if there's no way.
 pub fn way(junction: Junction, start: Trip, goal: Int) -> List<Trip> {
+  claim terminates
+  claim if has_way(junction, start, goal) {
+    is_way(junction, start, result, goal)
+  } else {
+    result.is_empty()
+  }
+
   var trips = List<Trip>(), trip = start
   while next_move(junction, trip, goal) is some(move) {
+    invariant trip == (trips.last() else start) and trip.entry == start.entry
+    invariant is_lawful_path(junction, start, trips)
+    invariant trips.is_empty() or has_way(junction, start, goal)
+    invariant trips.is_empty()
+      or has_way(junction, trip, goal)
+      or (trip.has_left() and trip.along == goal)
+    decreases if trip.has_left() { 0 } else { max(goal - trip.along, 0) + 1 }
+
     trip = trip.after(junction, move) else panic("the next move is possible")
     trips.push(trip)
   }
