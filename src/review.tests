@@ -37,6 +37,15 @@ test "driving past her exit is its own cause" {
     == :miss(Miss { turn: 9, lap: 0, left_lane_at: none })
 }
 
+test "each replay stops just before its own move, with two misses and a fault in one drive" {
+  review = review_of("aaaa a aaaa aaaaaa aaaaaa aaaaaa aaaaaa aaaaaa aaaaaa i aaaa")
+  expect List.filled_by(review.topics.size, index => replayed(review, index).turn)
+    == [1, 45, 45, 50]
+  expect replayed(review, 0).better_move() == :inward
+    and replayed(review, 1).better_move() == :leave
+  expect replayed(review, 3).better_move() is none
+}
+
 test "faults are listed in order, and a clean drive has just its replay" {
   expect review_of("iaa o").topics[1..] == [:faults(3), :whole_drive]
 
@@ -45,6 +54,22 @@ test "faults are listed in order, and a clean drive has just its replay" {
   clean.play_to_end()
   clean.step_forward()
   expect clean.turn == 10 and clean.scene().student.trip.has_left()
+}
+
+// Whether keeping to her lane from that turn would have let her take her exit on that lap.
+fn leads_straight_to(drive: Drive, turn: Size, lap: Int) -> Bool {
+  var trip = drive.scene_at(turn).student.trip
+  while trip.lap() <= lap and not trip.has_left() {
+    if trip.after_lawful(drive.junction, :leave) is some(left)
+        and left.hour() == drive.exit
+        and left.lap() == lap {
+      return true
+    }
+
+    trip = trip.after(drive.junction, :ahead) else panic("she can always go ahead")
+  }
+
+  false
 }
 
 test "whenever her exit is out of reach, the review has the move that lost it" (seed: u32) {
@@ -69,8 +94,14 @@ test "whenever her exit is out of reach, the review has the move that lost it" (
     review.play_to_end()
     end = review.open_way().last() else panic("there was no way before the move")
     expect end.has_left() and end.hour() == exit and end.lap() == miss.lap
+    expect review.better_move() is some(move) and move != drive.turns[miss.turn].move
     review.step_forward()
     expect review.open_way().is_empty()
-    if miss.left_lane_at is some(turn) { expect drive.turns[turn].move is :outward | :inward }
+    if miss.left_lane_at is some(turn) {
+      expect drive.turns[turn].move is :outward | :inward
+      for later in turn..=miss.turn {
+        expect leads_straight_to(drive, later, miss.lap) == (later == turn)
+      }
+    }
   }
 }

@@ -4,8 +4,8 @@ import ./app { App }
 import ./drive { Drive }
 import ./layout
 import ./review { Miss, Review, Topic }
-import ./route
 import ./scene_view
+import ./trip { Move }
 import ./words
 
 const replay_beat = 450ms
@@ -72,8 +72,8 @@ fn commentary(review: Review) {
 
   ui.text("Turn {review.turn + 1}: {deed(drive, review.turn)}", style: layout.heading)
   for fault in turn.faults { ui.text(words.fault(fault), style: layout.bad) }
-  if turn.lost_lap is some(lap) {
-    ui.text(better_choice(drive, review.turn, lap), style: layout.notice)
+  if turn.lost_lap is some(lap) and review.better_move() is some(move) {
+    ui.text(better_choice(drive, move, lap), style: layout.notice)
   }
 
   if review.topic() is :miss(miss) { explain(review, miss) }
@@ -97,12 +97,10 @@ fn deed(drive: Drive, index: Size) -> Text {
   "you drove past {words.short_exit_name(junction, before.entry, before.hour())}."
 }
 
-fn better_choice(drive: Drive, index: Size, lap: Int) -> Text {
+fn better_choice(drive: Drive, move: Move, lap: Int) -> Text {
   junction = drive.junction
-  trip = drive.scene_at(index).student.trip
-  exit = words.short_exit_name(junction, trip.entry, drive.exit)
-  match route.next_move(junction, trip, drive.goal(lap))
-      else panic("there was a way before a miss") {
+  exit = words.short_exit_name(junction, drive.trip().entry, drive.exit)
+  match move {
     :leave => "This was the place to leave."
     :outward => "This was the last chance to move {junction.side} for {exit} on lap {lap + 1}."
     :inward =>
