@@ -96,8 +96,17 @@ pub fn Junction.exits_from(self, entry: Hour) -> List<Hour> {
     index + 1 == @exits_within(entry, hours_between(entry, exit))
   }
 
+  claim every most in 0..=12 {
+    result.count(exit => hours_between(entry, exit) <= most) == @exits_within(entry, most)
+  }
+
   var exits = List<Hour>()
   for hours in 1..13 {
+    invariant every most in 0..=12 {
+      exits.count(exit => hours_between(entry, exit) <= most)
+        == @exits_within(entry, min(most, hours - 1))
+    }
+
     invariant exits.size == @exits_within(entry, hours - 1)
     invariant every hour: Hour {
       exits.has(hour) == (@has_exit(hour) and hours_between(entry, hour) < hours)

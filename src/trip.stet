@@ -65,7 +65,44 @@ pub fn along_at_exit(entry: Hour, exit: Hour, lap: Int) -> Int {
 
 // How many exits the car has driven past on this lap.
 pub fn Trip.exits_passed(self, junction: Junction) -> Size {
-  junction.exits_from(@entry).count(exit => along_at_exit(@entry, exit, @lap()) < @along)
+  // The first hour's exit is behind her after one length on the ring, and each other takes two
+  // more.
+  claim result
+    == if @along < 0 {
+      0
+    } else {
+      junction.exits_within(@entry, (@along % lap_lengths + 1) / 2)
+    }
+
+  spec hours = if @along < 0 { 0 } else { (@along % lap_lengths + 1) / 2 }
+  prove every exit: Hour {
+    (along_at_exit(@entry, exit, 0) < @along % lap_lengths)
+      == (hours_between(@entry, exit) <= hours)
+  }
+
+  junction.exits_from(@entry).count(exit => along_at_exit(@entry, exit, 0) < @along % lap_lengths)
+}
+
+// The exit that she's at is always the next one in her count.
+pub proof fn the_next_exit_is_one_more(junction: Junction, trip: Trip) {
+  require trip.is_at_exit(junction)
+
+  claim junction.exit_number(trip.entry, trip.hour()) == trip.exits_passed(junction) + 1
+}
+
+// The count goes up by one when she drives past an exit, starts again with each lap, and otherwise
+// stays as it is.
+pub proof fn only_passing_an_exit_counts(junction: Junction, trip: Trip, move: Move, next: Trip) {
+  require trip.after(junction, move) == next
+
+  claim next.exits_passed(junction)
+    == if next.along < 0 or next.along % lap_lengths == 0 {
+      0
+    } else if trip.is_at_exit(junction) and next.along > trip.along {
+      trip.exits_passed(junction) + 1
+    } else {
+      trip.exits_passed(junction)
+    }
 }
 
 pub fn Trip.is_at_exit(self, junction: Junction) -> Bool {
