@@ -18,7 +18,11 @@
 - A lap of the ring is 24 lengths, and begins again where she joined it. The count of exits passed starts again with it.
 - An approach is five lengths. She starts at its far end in the kerb lane, and each approach lane leads into the ring lane that's as far from the kerb.
 - She's only offered exits that she can take on her first lap.
-- The gaps that she has to leave are those on the help screen. Another car's signal counts only if its lane may take that exit.
+- The gaps that she has to leave are those on the help screen. Another car's signal counts only if its lane may take that exit, and a car in a lane that has to leave needs none.
+- Where entering traffic goes first, the ring gives way from the middle of the road's mouth, to a car within two lengths of the ring that will join or cross the lane that she's moving into.
+- Leaving from an inner lane gives way to a car further out that's level with her, or moving up one length behind, unless it shows that it will leave too.
+- Steering out of a lane at the place where it has to leave gives way to a car that's level with her in any further lane that may leave there, whether it signals or not.
+- If two cars make for the same free place from either side, it goes to the one that moves first. She always moves before the other drivers.
 - A move that breaks a rule is made, and marked. If a car is in the way she stays where she is, the turn passes, and the attempt is still judged.
 - A move with no road to go to is refused. It takes no turn, and isn't marked.
 - A signal takes no turn, and stays on until she cancels it.

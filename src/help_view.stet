@@ -15,7 +15,8 @@ const rules = [
     + "lanes that you join or cross, unless it signals to leave at your road. At a stop "
     + "line, wait a turn first. A white line across the ring makes the ring give way.",
   "Changing lanes: give way to a car that's just ahead, beside you, or moving up one "
-    + "length behind. Signal, and a driver behind leaves a gap.",
+    + "length behind, unless it's turning off away from you. Signal, and a driver behind leaves "
+    + "a gap. Where your lane ends, don't cross a car's way out.",
   "Leaving: your entry lane's arrows say which exits you may take on your first lap. "
     + "From an inner lane, give way to cars that carry on outside you. Going around again is never a fault.",
 ]

@@ -1,6 +1,6 @@
 // On the crossroads, South's exit is at spot 11 and its entry at 13. North, where entering traffic
 // goes first, has its exit at 23, its middle at 0 and its entry at 1.
-import ./samples { crossroads, lane_drop, trip_after }
+import ./samples { crossroads, described, lane_drop, trip_after }
 import ./trip { Trip }
 
 fn at(spot: Int, lane: Int) -> Sighting { Sighting { place: :ring(spot, lane) } }
@@ -62,6 +62,27 @@ test "changing lanes gives way to a car that's just ahead, beside, or moving up 
   expect verdict("a", :inward, nearing(6, 1, each(3, 4, 5))) == [:gave_no_way(:lane_traffic)]
   expect verdict("a", :inward, nearing(6, 1, 2)) == []
   expect verdict("a", :inward, nearing(9, 1, 4)) == []
+}
+
+test "steering out of a lane that has to leave gives way to a car that's turning off across her" {
+  junction = described("name Fork\ndrive left\nlanes 2\nroad 6 South\nroad 9 West\nexit must | may")
+  car = Car { trip: trip_after(junction, "aaaa a aaaa") }
+  expect faults(junction, car, [signalling(17, 1)], :inward) == [:gave_no_way(:lane_traffic)]
+
+  // One length on, she's past the exit, and a car that's leaving there won't reach her.
+  past = Car { trip: trip_after(junction, "aaaa a aaaa i") }
+  expect faults(junction, past, [at(17, 0)], :outward) == []
+}
+
+test "it also gives way to a car that's level with her, in any lane that may leave there" {
+  junction = described(
+    "name Fork\ndrive left\nlanes 4\nroad 6 South\nroad 9 West\nexit must | may | may | no"
+  )
+
+  car = Car { trip: trip_after(junction, "aaaa a aaaa") }
+  expect faults(junction, car, [at(17, 2)], :inward) == [:gave_no_way(:leaving_traffic)]
+  expect faults(junction, car, [at(16, 2), at(18, 2), at(17, 3)], :inward) == []
+  expect faults(junction, car, [at(17, 2)], :ahead) == []
 }
 
 test "leaving from an inner lane gives way to a car that carries on outside it" {

@@ -31,7 +31,7 @@ pub data Road {
   // How many ring lanes may leave here, counting from the outer one, and how many of those have to.
   exit_lanes: LaneCount = 1,
   exit_only_lanes: LaneCount = 0,
-}
+} where exit_only_lanes <= exit_lanes
 
 pub data Junction {
   name: Text,

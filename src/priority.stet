@@ -1,11 +1,18 @@
 // Who has to give way to whom. The rules are the same for every driver, and use only what can be
 // seen from the driver's seat.
-import ./car { Sighting }
-import ./junction { Hour, Junction, Lane }
-import ./trip { Place, Spot, lap_lengths }
+part priority_proofs
+
+import ./car { Car, Sighting }
+import ./junction { Hour, Junction, Lane, max_lanes }
+import ./trip { Move, Place, Spot, Trip, lap_lengths }
 
 // The traffic that a driver has to give way to.
-pub type Duty = ring_traffic | entering_traffic | lane_traffic | traffic_across_exit
+pub type Duty =
+  | ring_traffic
+  | entering_traffic
+  | lane_traffic
+  | traffic_across_exit
+  | leaving_traffic
 
 // Why a driver who moves from one place to the next has to let `other` go first, if they do.
 pub fn duty_to(junction: Junction, from: Place, to: Place, other: Sighting) -> Duty? {
@@ -20,9 +27,11 @@ pub fn duty_to(junction: Junction, from: Place, to: Place, other: Sighting) -> D
     }
     (:ring(spot, lane), :ring(next, new_lane)) if next != spot => {
       if entry_goes_first(junction, spot, new_lane, other) { return :entering_traffic }
-      if new_lane != lane and is_close_on_ring(junction, spot, new_lane, other) {
+      if new_lane != lane and is_close_on_ring(junction, spot, lane, new_lane, other) {
         return :lane_traffic
       }
+
+      if blocks_way_out(junction, spot, lane, other) { return :leaving_traffic }
     }
     (:ring(spot, lane), :away(hour, _, _)) => {
       if passes_exit(junction, hour, spot, lane, other) { return :traffic_across_exit }
@@ -62,12 +71,32 @@ fn is_close_on_approach(hour: Hour, lane: Lane, lengths: Int, other: Sighting) -
   other_hour == hour and other_lane == lane and is_close(other_lengths - lengths, other)
 }
 
-fn is_close_on_ring(junction: Junction, spot: Spot, lane: Lane, other: Sighting) -> Bool {
+fn is_close_on_ring(
+  junction: Junction,
+  spot: Spot,
+  lane: Lane,
+  new_lane: Lane,
+  other: Sighting,
+) -> Bool {
   :ring(other_spot, other_lane) = other.place else return false
   behind = lengths_behind(spot, other_spot)
-  turns_off =
-    behind >= 0 and other_spot % 2 == 1 and takes_exit(junction, (other_spot + 1) / 2 % 12, other)
-  other_lane == lane and is_close(behind, other) and not turns_off
+
+  // A car that's beside her on the island's side has to cross her path to turn off.
+  turns_away = (behind > 0 or (behind == 0 and new_lane < lane))
+    and other_spot % 2 == 1
+    and takes_exit(junction, (other_spot + 1) / 2 % 12, other)
+  other_lane == new_lane and is_close(behind, other) and not turns_away
+}
+
+// Whether staying on the ring, from a lane that has to leave here, would cross the way out of a car
+// that's level with her. That car takes her for leaving, so it won't give way.
+fn blocks_way_out(junction: Junction, spot: Spot, lane: Lane, other: Sighting) -> Bool {
+  :ring(other_spot, other_lane) = other.place else return false
+  spot % 2 == 1
+    and other_spot == spot
+    and junction.roads[(spot + 1) / 2 % 12] is some(road)
+    and lane < road.exit_only_lanes
+    and lane < other_lane < road.exit_lanes
 }
 
 // Whether a car in an outer lane is about to drive across the mouth of the exit.

@@ -26,7 +26,7 @@ pub data Trip {
   along: Int,
   // Lengths since leaving the ring.
   gone: Size = 0,
-} where gone == 0 or along >= 0
+} where along >= -approach_lengths and (gone == 0 or along >= 0)
 
 pub fn Trip.start(entry: Hour, lane: Lane) -> Trip {
   Trip { entry, entry_lane: lane, lane, along: -approach_lengths }

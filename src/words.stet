@@ -110,6 +110,7 @@ pub table fault(made: Fault) -> Str {
   :gave_no_way(:entering_traffic)    => "You didn't give way to a car coming in."
   :gave_no_way(:lane_traffic)        => "You didn't give way to a car in the next lane."
   :gave_no_way(:traffic_across_exit) => "You cut across a car to reach the exit."
+  :gave_no_way(:leaving_traffic)     => "You steered across another car's way out."
 }
 
 pub table response(seen: Response) -> Str {
