@@ -1,10 +1,11 @@
 // Drives the program and the model in sketch.tests side by side, everywhere that a car can go.
 import random
-import ./car { Car }
+import ./car { Car, Sighting, Signal }
 import ./description
 import ./judge { Fault }
 import ./junction { Junction }
-import ./sketch { Learner, Sketch, Steering, any_sketch }
+import ./priority { Duty }
+import ./sketch { Learner, Position, Sketch, Steering, any_sketch }
 import ./trip { Move, Trip }
 
 // The same car, to the model and to the program.
@@ -86,4 +87,54 @@ fn check_markings(sketch: Sketch, junction: Junction, twins: Twins) {
 test "on empty roads, every move is possible and marked just as the description says" (seed: u32) {
   (sketch, junction) = sketched(seed, seed % 2 == 0, 4 - seed / 2 % 4)
   for twins in everywhere(sketch, junction, 48) { check_markings(sketch, junction, twins) }
+}
+
+fn in_every_state(trip: Trip) -> List<Sighting> {
+  Signal.all.flat_map(signal => {
+    [true, false].map(is_moving => Sighting { place: trip.place(), signal, is_moving })
+  })
+}
+
+// Tries each move from each place, against a car in each place, with each signal, moving and
+// stopped. Returns the kinds of traffic that she had to give way to.
+fn check_giving_way(sketch: Sketch, junction: Junction) -> Set<Text> {
+  places = Map.of(everywhere(sketch, junction, 24), twins => (twins.learner.position, twins))
+  others = places.map((position, twins) => (position, in_every_state(twins.trip)))
+  var duties = Set<Text>()
+  for position, twins in places {
+    for steering in Steering.all {
+      outcome = sketch.drive(twins.learner, steering) else continue
+      glances = sketch.glances(position, outcome.learner.position)
+      (car, move) = (Car { trip: twins.trip }, move_for(sketch, steering))
+      alone = judge.faults(junction, car, [], move)
+      for (other_position, sightings) in others {
+        if other_position == position { continue }
+        glance = glances.first_where(each => each.at == other_position) else {
+          expect judge.faults(junction, car, sightings, move) == alone
+          continue
+        }
+
+        for seen in sightings {
+          counts = sketch.counts(glance, seen.signal is :outward, seen.is_moving)
+          added = judge.faults(junction, car, [seen], move)[alone.size..].map(fault => "{fault}")
+          expect added.join(", ") == if counts { "gave_no_way({glance.duty})" } else { "" }
+          if counts { duties.add(glance.duty) }
+        }
+      }
+    }
+  }
+
+  duties
+}
+
+test "she has to give way to just the cars that the rules name, on one to four lanes" {
+  (keeps_left, lanes) = (each(true, false), each(1..5))
+  var duties = Set<Text>()
+  for seed in 0..16 {
+    (sketch, junction) = sketched(seed, keeps_left, lanes)
+    duties.add_all(check_giving_way(sketch, junction))
+  }
+
+  // These junctions bring up every rule that their lanes allow.
+  expect duties.size == if lanes == 1 { 2 } else if lanes == 2 { 4 } else { Duty.all.size }
 }

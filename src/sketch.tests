@@ -1,6 +1,7 @@
-// A second statement of the markings, from README.md and NOTES.md alone, for model.tests to compare
-// the program with. It shares no code with the program, and keeps to an instructor's terms: places
-// are on the clock face, and lanes are columns from the driver's left, on either side of the road.
+// A second statement of the markings and the give-way rules, as README.md, NOTES.md and the help
+// screen give them, for model.tests to compare the program with. It shares no code with the
+// program, and keeps to an instructor's terms: places are on the clock face, and lanes are columns
+// from the driver's left, on either side of the road.
 import random
 
 pub data RoadSketch {
@@ -31,7 +32,9 @@ pub data Outcome { learner: Learner, broken: Text? = none }
 
 // Keeping left, traffic goes clockwise and the island is to the right. So this is both the step to
 // the next half hour, and the step to the next column toward the island.
-pub fn Sketch.turn(self) -> Int { if @keeps_left { 1 } else { -1 } }
+pub fn Sketch.turn(self) -> Int {
+  if @keeps_left { 1 } else { -1 }
+}
 
 pub fn Sketch.onward(self, half_hour: Int, lengths: Int) -> Int {
   (half_hour + lengths * @turn()).floor_mod(24)
@@ -85,7 +88,11 @@ fn Sketch.is_solid(self, half_hour: Int, column: Int) -> Bool {
 
 pub fn Sketch.start(self, road: RoadSketch) -> Learner {
   column = if @keeps_left { 0 } else { road.arrows.size - 1 }
-  Learner { position: :coming(road.clock, column, 5), from: road.clock, arrows: road.arrows[column] }
+  Learner {
+    position: :coming(road.clock, column, 5),
+    from: road.clock,
+    arrows: road.arrows[column],
+  }
 }
 
 // None if there's no road where she steers.
@@ -138,6 +145,109 @@ fn Sketch.leave(self, learner: Learner, half_hour: Int, column: Int) -> Outcome?
   }
 }
 
+// A place that she has to look at before a move. A car there doesn't count if it has stopped and
+// only `if_moving` does, or if it shows that it will leave by the exit at `unless_leaving_at`.
+pub data Glance {
+  at: Position,
+  duty: Text,
+  if_moving: Bool = false,
+  unless_leaving_at: Int? = none,
+}
+
+pub fn Sketch.glances(self, from: Position, to: Position) -> List<Glance> {
+  match (from, to) {
+    (:coming(clock, column, lengths), :coming(_, new_column, _)) if new_column != column => [
+      Glance { at: :coming(clock, new_column, lengths - 1), duty: "lane_traffic" },
+      Glance { at: :coming(clock, new_column, lengths), duty: "lane_traffic" },
+      Glance { at: :coming(clock, new_column, lengths + 1), duty: "lane_traffic", if_moving: true },
+    ]
+    (:coming(clock, _, _), :circling(half_hour, column)) => @joining(clock, half_hour, column)
+    (:circling(half_hour, column), :circling(_, new_column)) => {
+      @passing_a_mouth(half_hour, new_column) + @changing(half_hour, column, new_column)
+    }
+    (:circling(half_hour, column), :gone(_)) => @turning_off(half_hour, column)
+    else => []
+  }
+}
+
+// The ring's columns between this one and the kerb.
+fn Sketch.outside(self, column: Int) -> List<Int> {
+  List.filled_by(@lanes, each => each).filter(each => (column - each).sign() == @turn())
+}
+
+fn Sketch.joining(self, clock: Int, half_hour: Int, column: Int) -> List<Glance> {
+  if @road(clock).priority == "entering" { return [] }
+  exit = @onward(half_hour, -2)
+  (@outside(column) + [column]).flat_map(crossed => [
+    Glance { at: :circling(half_hour, crossed), duty: "ring_traffic" },
+    Glance { at: :circling(@onward(half_hour, -1), crossed), duty: "ring_traffic" },
+    Glance { at: :circling(exit, crossed), duty: "ring_traffic", unless_leaving_at: exit },
+  ])
+}
+
+fn Sketch.passing_a_mouth(self, half_hour: Int, new_column: Int) -> List<Glance> {
+  var glances = List<Glance>()
+  for road in @roads {
+    if road.priority != "entering" or 2 * road.clock % 24 != half_hour { continue }
+    for column in 0..road.arrows.size {
+      if @outside(new_column).has(@joins(road.clock, column)) { continue }
+      for lengths in [1, 2] {
+        glances.push(Glance { at: :coming(road.clock, column, lengths), duty: "entering_traffic" })
+      }
+    }
+  }
+
+  glances
+}
+
+fn Sketch.changing(self, half_hour: Int, column: Int, new_column: Int) -> List<Glance> {
+  if new_column == column { return [] }
+  behind = @onward(half_hour, -1)
+  var glances: List<Glance> = [
+    Glance { at: :circling(@onward(half_hour, 1), new_column), duty: "lane_traffic" },
+    Glance {
+      at: :circling(half_hour, new_column),
+      duty: "lane_traffic",
+      unless_leaving_at: if @outside(column).has(new_column) { half_hour } else { none },
+    },
+    Glance {
+      at: :circling(behind, new_column),
+      duty: "lane_traffic",
+      if_moving: true,
+      unless_leaving_at: behind,
+    },
+  ]
+
+  if @leaving(half_hour, column) != "must" { return glances }
+  for further in 0..@lanes {
+    if further != new_column and @leaving(half_hour, further) == "may" {
+      glances.push(Glance { at: :circling(half_hour, further), duty: "leaving_traffic" })
+    }
+  }
+
+  glances
+}
+
+fn Sketch.turning_off(self, half_hour: Int, column: Int) -> List<Glance> {
+  @outside(column).flat_map(crossed => {
+    level = Glance {
+      at: :circling(half_hour, crossed),
+      duty: "traffic_across_exit",
+      unless_leaving_at: half_hour,
+    }
+
+    [level, Glance { ..level, at: :circling(@onward(half_hour, -1), crossed), if_moving: true }]
+  })
+}
+
+// Whether she has to give way to a car that's at the place she glances at.
+pub fn Sketch.counts(self, glance: Glance, signals_to_kerb: Bool, is_moving: Bool) -> Bool {
+  if glance.if_moving and not is_moving { return false }
+  exit = glance.unless_leaving_at else return true
+  :circling(_, column) = glance.at else return true
+  not (@leaving(exit, column) == "must" or (@leaving(exit, column) == "may" and signals_to_kerb))
+}
+
 pub fn Sketch.description(self) -> Text {
   var text = "name Sketch\ndrive {if @keeps_left { "left" } else { "right" }}\nlanes {@lanes}\n"
   for road in @roads {
@@ -174,9 +284,11 @@ pub fn any_sketch(edit rng: random.Rng, keeps_left: Bool, lanes: Int) -> Sketch 
 
     fewest = if index == 0 or may == 0 { 1 } else { 0 }
     width = if rng.chance(0.5) { lanes } else { max(rng.below(lanes + 1), fewest) }
-    var arrows = List.filled_by(width, lane => {
-      [min(1 + lane + rng.below(2), exit_count), min(1 + lane + rng.below(4), exit_count)]
-    }).map(pair => copy pair[..])
+    var arrows = List
+      .filled_by(width, lane => {
+        [min(1 + lane + rng.below(2), exit_count), min(1 + lane + rng.below(4), exit_count)]
+      })
+      .map(pair => copy pair[..])
 
     if not keeps_left {
       exit.reverse()
