@@ -27,10 +27,12 @@ pub fn show(drive: Drive, refused: Move?) {
     layout.sidebar(() => {
       dashboard(drive)
       layout.gap()
-      if drive.is_over() { ending(drive) }
+
+      // These come before the markings, which can fill a small screen.
+      if drive.is_over() { ending(drive) } else { outlook(drive) }
+      if refused is none { last_faults(drive) }
       for line in words.markings(drive.junction, drive.trip()) { ui.text(line) }
       layout.gap()
-      if not drive.is_over() { outlook(drive) }
       if refused is some(move) {
         ui.text(words.refusal(drive.trip(), move))
       } else {
@@ -84,9 +86,14 @@ fn outlook(drive: Drive) {
   layout.gap()
 }
 
-fn last_turn(drive: Drive) {
+fn last_faults(drive: Drive) {
   turn = drive.turns.last() else return
   for fault in turn.faults { ui.text(words.fault(fault), style: layout.bad) }
+  if not turn.faults.is_empty() { layout.gap() }
+}
+
+fn last_turn(drive: Drive) {
+  turn = drive.turns.last() else return
   if turn.move is not :wait and not drive.scene.student.is_moving {
     ui.text("A car is in the way, so you stay.")
   }
@@ -108,4 +115,6 @@ fn ending(drive: Drive) {
     layout.gap()
     layout.key_line("r", "replays the choice that put your exit out of reach.")
   }
+
+  layout.gap()
 }

@@ -1,5 +1,9 @@
+import random
 import extra/tui
+import ./drive { Drive }
 import ./examples
+import ./samples { described, invented }
+import ./words
 
 // In a test's keys, ^ v < and > stand for the arrows, and spaces are for the reader.
 fn typed(keys: Str) -> Text {
@@ -179,4 +183,61 @@ test "the help fits a small screen, and keys don't drive the car while it's open
   help = frame_after_replays([at_mill_cross + "? ^^"]).text()
   expect help.contains("Cars, moving and stopped") and help.contains("a fault.")
   expect screen_after(at_mill_cross + "? ^^ ?") == screen_after(at_mill_cross)
+}
+
+// The claims stop at the Drive, so this checks that the smallest screen says all that it holds.
+fn check_sidebar(screen: Str, drive: Drive, is_refused: Bool) {
+  trip = drive.trip()
+  expect screen.contains("Lap {trip.lap() + 1} · {trip.exits_passed(drive.junction)} exit")
+  if drive.is_over() {
+    expect screen.contains("You reached your exit.") == (trip.hour() == drive.exit)
+  } else {
+    expect screen.contains("is out of reach on this lap.") == (drive.outlook() is :later_lap)
+    expect screen.contains("is out of reach from this lane.") == (drive.outlook() is :out_of_reach)
+  }
+
+  if is_refused { return }
+  for fault in drive.turns.last()?.faults else [] { expect screen.contains(words.fault(fault)) }
+}
+
+test "in any junction, the sidebar shows her count, her outlook and each fault" (seed: u32) {
+  var app = App.new([invented(seed)], seed), session = ui.Session.new((80, 24))
+  var rng = random.new(seed)
+  session.send_keys(typed("t\r"), uses_alt: false)
+  for _ in 0..30 {
+    screen = sidebar(render(edit session, edit app))
+    drive = app.drive else panic("she's driving")
+    check_sidebar(screen, drive, app.refused is not none)
+    if drive.is_over() { break }
+    session.send_keys(typed(["^", "^", "^", "v", "<", ">", ">"][rng.below(7)]), uses_alt: false)
+  }
+}
+
+test "a long list of markings doesn't cut the notice or a fault short on a small screen" {
+  junction = described("""
+    name Wordy
+    drive right
+    lanes 4
+    road 6 South
+      arrows 1 2 3 5 6 | 1 2 3 5 6 | 1 2 3 5 6 | 1 2 3 4 5
+      solid 1
+      exit may | may | may | may
+    road 4 First Street
+      exit may | may | may | may
+    road 2 Second Street
+      exit may | may | may | may
+    road 12 Third Street
+      exit may | may | may | may
+    road 10 Boulevard du Maréchal de Lattre de Tassigny (vers la gare)
+      exit may | may | may | may
+    road 8 Fifth Street
+      exit may | may | must | must
+    """)
+
+  var app = App.new([junction], 1), session = ui.Session.new((80, 24))
+  session.send_keys(typed("tt \r ^^^<"), uses_alt: false)
+  screen = sidebar(render(edit session, edit app))
+  expect screen.contains("Exit 4 is out of reach on this lap.")
+  expect screen.contains("so move over first.")
+  expect screen.contains("You steered across a solid line.")
 }
