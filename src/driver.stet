@@ -23,6 +23,8 @@ pub fn Driver.decide(
   others: [Sighting],
   student: Sighting,
 ) -> (Move, Response?) {
+  claim judge.faults(junction, @car, others + [student], result.0).is_empty()
+
   options = @useful_moves(junction) + [Move.ahead]
   move = @first_safe(junction, options, others + [student])
   next = @car.trip.after(junction, move) else panic("a driver only considers possible moves")

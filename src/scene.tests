@@ -2,7 +2,14 @@ import ./examples
 import ./judge
 import ./samples { crossroads, invented, trip_after }
 
+fn are_apart(student: Str, drivers: [Str]) -> Bool {
+  places = drivers.map(letters => trip_after(crossroads(), letters).place())
+  Set.of(places).size == places.size and not places.has(trip_after(crossroads(), student).place())
+}
+
 fn scene_with(student: Str, drivers: [Str]) -> Scene {
+  require are_apart(student, drivers)
+
   Scene {
     student: Car { trip: trip_after(crossroads(), student) },
     drivers: drivers.map(letters => Driver {
