@@ -32,6 +32,13 @@ test "if she left a lane that led to her exit, the replay starts before that" {
   expect review.turn == 8
 }
 
+test "a second miss isn't traced back to the move that caused the first" {
+  expect review_of("aaaa a aaaa i" + "a".repeat(23), exit: 9).topics[..2] == [
+    :miss(Miss { turn: 9, lap: 0, left_lane_at: none }),
+    :miss(Miss { turn: 32, lap: 1, left_lane_at: none }),
+  ]
+}
+
 test "driving past her exit is its own cause" {
   expect review_of("aaaa a aaaa a", exit: 9).topic()
     == :miss(Miss { turn: 9, lap: 0, left_lane_at: none })
