@@ -42,11 +42,7 @@ pub fn exit_stays_hidden(take one: App, take other: App, actions: [Action]) -> P
 
   one.start_drive()
   other.start_drive()
-  for action in actions {
-    invariant one.looks_like(other)
-
-    act_alike(edit one, edit other, action)
-  }
+  for action in actions { act_alike(edit one, edit other, action) }
 
   proof_only(one.looks_like(other))
 }

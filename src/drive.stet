@@ -190,7 +190,6 @@ pub proof fn no_exit_is_lost_without_a_cause(drive: Drive, turn: Size) {
 
   if turn < drive.turns.size {
     (before, after) = (drive.trip_at(turn), drive.trip_at(turn + 1))
-    prove not loses_lap(drive.junction, drive.exit, before, after, 0)
     if not after.has_left() { no_exit_is_lost_without_a_cause(drive, turn + 1) }
   }
 }

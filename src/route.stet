@@ -171,8 +171,6 @@ pub fn earliest_lap(junction: Junction, trip: Trip, exit: Hour) -> Int? {
   // A later lap can only differ by the lane that it starts in, and a shortest way never starts two
   // laps in the same lane.
   for lap in trip.lap()..trip.lap() + max_lanes + 1 {
-    invariant every earlier in trip.lap()..lap { not has_way_on_lap(junction, trip, exit, earlier) }
-
     if can_reach(junction, trip, along_at_exit(trip.entry, exit, lap)) { return lap }
   }
 

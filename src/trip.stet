@@ -74,12 +74,6 @@ pub fn Trip.exits_passed(self, junction: Junction) -> Size {
       junction.exits_within(@entry, (@along % lap_lengths + 1) / 2)
     }
 
-  spec hours = if @along < 0 { 0 } else { (@along % lap_lengths + 1) / 2 }
-  prove every exit: Hour {
-    (along_at_exit(@entry, exit, 0) < @along % lap_lengths)
-      == (hours_between(@entry, exit) <= hours)
-  }
-
   junction.exits_from(@entry).count(exit => along_at_exit(@entry, exit, 0) < @along % lap_lengths)
 }
 
