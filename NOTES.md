@@ -4,6 +4,7 @@
 - **Do the arrows on an approach bind the driver?** Countries differ. Here they do, for the first lap: an exit that her entry lane's arrows don't show is out of reach until she has been around once. An instructor who means them as advice can write `any` for the lane.
 - **Should a missing or misleading signal be marked?** The spec says that moves are judged only by markings and priorities, so it isn't. A signal only changes what other drivers do.
 - **What if her lane has to leave before she can go around again?** She follows it off the roundabout, and the drive ends at another exit. That isn't a fault.
+- **Who goes first when she steers out of a lane just where it has to leave, and a car further in is leaving?** The markings don't say. She gives way, since the other driver takes her for leaving too.
 
 ## Rules that must always hold
 1. The third exit is the third way out that I come to after my entry. A road that only leads in isn't counted, and my own road comes last.
@@ -13,6 +14,8 @@
 5. I'm marked only for breaking this junction's markings or priorities, whichever exit I was asked to take.
 6. Other drivers can't read my mind. They see where my car is and how it signals, and never where I'm going.
 7. Nothing moves while I think, and two cars are never in the same place.
+8. Where my path and that of a car beside me would meet, one of us has to give way, unless a signal misleads.
+9. Trying again gives me just the moment that the review shows.
 
 ## Other rules
 - A lap of the ring is 24 lengths, and begins again where she joined it. The count of exits passed starts again with it.
@@ -23,7 +26,7 @@
 - Leaving from an inner lane gives way to a car further out that's level with her, or moving up one length behind, unless it shows that it will leave too.
 - Steering out of a lane at the place where it has to leave gives way to a car that's level with her in any further lane that may leave there, whether it signals or not.
 - If two cars make for the same free place from either side, it goes to the one that moves first. She always moves before the other drivers.
-- A move that breaks a rule is made, and marked. If a car is in the way she stays where she is, the turn passes, and the attempt is still judged.
+- A move that breaks a rule is made, and marked. If a car is in the place where it would end, she stays where she is, the turn passes, and the attempt is still judged.
 - A move with no road to go to is refused. It takes no turn, and isn't marked.
 - A signal takes no turn, and stays on until she cancels it.
 - Going ahead in a lane that has to leave takes the exit. That's never a fault against her entry lane's arrows.

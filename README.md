@@ -59,16 +59,38 @@ Traffic lights, crossings, slip lanes that bypass the ring and spiral lanes can'
 
 ## What's proved
 These hold for every junction, once it has been read.
+
+**Counting exits**
 - An exit's number is the count of ways out from the entry up to it, and the ring meets each exit in that order.
-- A drive counts the exit as in reach on this lap exactly when some list of moves that break no marking leaves by it.
-- Every move that loses the exit for the current lap is recorded and listed in the review. A move that's listed had a way before it and none after it.
+- The count of exits passed goes up by one as she drives past each, starts again with each lap, and doesn't change otherwise. The exit that she's at is always the next in that count.
+
+**What's in reach**
+- A drive counts the exit as in reach on this lap exactly when some list of moves that break no marking leaves by it on this lap. It counts it as out of reach from this lane exactly when none does, on any lap.
+- A move is blamed exactly when it loses the first lap on which she could still have taken her exit, whether that's this lap or a later one. Taking her exit is never blamed. If the exit was in reach at the start and no move is blamed, it's still in reach, or she has taken it.
+
+**The review**
+- It lists exactly the blamed moves and the faults, and opens on a blamed move if there is one.
+- Left to run, a replay stops just before the move that it's about. For a blamed move, there was a way at that moment and none after it.
+- The way that it marks breaks no marking, and leaves by her exit on the lap that was lost. The move that it offers isn't the one she made, breaks no marking, and takes her exit or keeps it in reach on that lap. Neither takes traffic into account, so she may have to wait for a gap.
+- Trying again restores exactly the moment shown, with its signal and the traffic to come, and keeps just the turns before it.
+
+**Moves and faults**
+- A move takes her car where she asked, or leaves it in place if another car is there. It adds one turn to the record and alters no other. A refused move changes nothing in the drive, and a signal changes only her signal. Nothing changes a drive's junction or her exit.
+- A move has a fault exactly when it breaks a marking, runs a stop line or fails to give way. Her signal makes no difference to that.
 - Waiting is never a fault. Nor is carrying on around, on any lap, except for failing to give way where entering traffic goes first. No move gains a fault by being made a lap later.
-- A move has a fault exactly when it breaks a marking, runs a stop line or fails to give way. The student's signal makes no difference to that.
-- Changing only the student's exit changes neither the traffic nor her faults, at the start or after any move.
+- If two cars start side by side, on a road, on the ring or where they join, and moves that break no marking would cross or meet, one has to give way. If both make for a free place between them, that's whichever moves second. This leaves out a car that signals to leave at an exit and then stays on the ring.
+- Two cars that keep their lanes never each have to give way to the other.
+
+**Other drivers**
+- Changing only her exit changes neither the traffic nor her faults, through any series of moves, signals and tries from the review.
+- A driver only chooses a move that has no fault, given the cars that they're shown.
 - Two cars are never in the same place.
 
+The proofs stop at the program's state. They take as given where each move leads and which marking it breaks, and they say nothing of a call that panics.
+
 ## What's only tested
-- What counts as breaking a marking or failing to give way, which the proofs above take as given.
-- Reading descriptions, the picture, the keys and all that the screens say, including the running count of exits passed, and where a replay starts and stops.
-- Whether an exit that's lost can be reached on a later lap, against a search of twelve laps.
-- That nothing moves between keys, that other drivers keep the rules and react to signals, and that traffic never locks up, in generated junctions.
+- Reading a description, where each move leads, which marking it breaks, and exactly which cars she has to give way to. src/sketch.tests states those a second time, in an instructor's terms. It's compared with the program on generated junctions of one to four lanes, on both sides of the road, for every move from every place, and against a car in every other place.
+- The keys, the picture, the replay's timer and all that the screens say. In generated junctions at 80 by 24, the sidebar is checked against the drive's count, outlook and faults.
+- Where a replay starts, the earlier change of lane that it names, and the warning that her lane has to leave.
+- That she's only offered exits that are in reach at the start.
+- That nothing moves between keys, that other drivers are shown every car and react to signals, and that traffic never locks up, in generated junctions.
