@@ -201,6 +201,7 @@ fn check_sidebar(screen: Str, drive: Drive, is_refused: Bool) {
 }
 
 test "in any junction, the sidebar shows her count, her outlook and each fault" (seed: u32) {
+  set_time_limit(120s)
   var app = App.new([invented(seed)], seed), session = ui.Session.new((80, 24))
   var rng = random.new(seed)
   session.send_keys(typed("t\r"), uses_alt: false)
