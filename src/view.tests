@@ -112,6 +112,13 @@ test "she's warned if going around needs a change of lane" {
   expect not screen_after("vvvvv tt \r ^^>").contains("has to leave")
 }
 
+test "she's warned too if her lane leaves on the next lap, before her exit" {
+  // At Polder Turbo, from Dijkstraat, she moves out at the last broken line before Noordweg.
+  moved_out = "vvvv f eee tt \r <^^^^ ^^^^^^ ^^^^^^ ^^^^^>"
+  expect screen_after(moved_out).contains("is safe. Your lane has to leave before then")
+  expect screen_after(moved_out + "^").contains("Exit 2 is out of reach from this lane.")
+}
+
 // Types each group of keys, and then lets any replay run to its end.
 fn frame_after_replays(groups: [Str]) -> tui.Frame {
   var app = App.new(examples.all(), 1), session = ui.Session.new((80, 24))
