@@ -70,20 +70,26 @@ fn dashboard(drive: Drive) {
 
 fn outlook(drive: Drive) {
   exit = words.capitalized(words.short_exit_name(drive.junction, drive.trip().entry, drive.exit))
-  (news, advice) = match drive.outlook() {
+  news = match drive.outlook() {
     :this_lap => return
-    :later_lap => ("{exit} is out of reach on this lap.", "Going once more around is safe.")
-    :out_of_reach =>
-      ("{exit} is out of reach from this lane.", "Take another exit. That's safe too.")
+    :later_lap => "{exit} is out of reach on this lap."
+    :out_of_reach => "{exit} is out of reach from this lane."
   }
 
   ui.text(news, style: layout.notice)
-  ui.text(advice)
-  if drive.outlook() is :later_lap and not route.lane_goes_around(drive.junction, drive.trip()) {
-    ui.text("Your lane has to leave before then, so move over first.")
+  for line in advice(drive) { ui.text(line) }
+  layout.gap()
+}
+
+// What to do about an exit that's out of reach.
+fn advice(drive: Drive) -> List<Text> {
+  if drive.outlook() is :out_of_reach { return ["Take another exit. That's safe too."] }
+  var lines: List<Text> = ["Going once more around is safe."]
+  if not route.lane_goes_around(drive.junction, drive.trip()) {
+    lines.push("Your lane has to leave before then, so move over first.")
   }
 
-  layout.gap()
+  lines
 }
 
 fn last_faults(drive: Drive) {
