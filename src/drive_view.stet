@@ -83,9 +83,11 @@ fn outlook(drive: Drive) {
 
 // What to do about an exit that's out of reach.
 fn advice(drive: Drive) -> List<Text> {
-  if drive.outlook() is :out_of_reach { return ["Take another exit. That's safe too."] }
+  lap = route.earliest_lap(drive.junction, drive.trip(), drive.exit)
+    else return ["Take another exit. That's safe too."]
+
   var lines: List<Text> = ["Going once more around is safe."]
-  if not route.lane_goes_around(drive.junction, drive.trip()) {
+  if not route.lane_lasts_until(drive.junction, drive.trip(), drive.goal(lap)) {
     lines.push("Your lane has to leave before then, so move over first.")
   }
 

@@ -146,10 +146,10 @@ pub fn lane_leads_to(junction: Junction, trip: Trip, goal: Int) -> Bool {
   not trips.is_empty() and trips.all(onward => onward.lane == trip.lane)
 }
 
-// Whether the car's own lane takes it into the next lap, and not off at an exit first.
-pub fn lane_goes_around(junction: Junction, start: Trip) -> Bool {
+// Whether the car's own lane takes it as far as the goal, and not off at an exit first.
+pub fn lane_lasts_until(junction: Junction, start: Trip, goal: Int) -> Bool {
   var trip = start
-  while trip.lap() == start.lap() { trip = step(junction, trip, :ahead) else return false }
+  while trip.along < goal { trip = step(junction, trip, :ahead) else return false }
   true
 }
 
