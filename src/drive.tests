@@ -1,5 +1,5 @@
 import ./examples
-import ./samples { crossroads, invented, lane_drop, moves }
+import ./samples { crossroads, described, invented, lane_drop, moves }
 
 const west = 9
 const east = 3
@@ -61,6 +61,32 @@ test "a patient student gets through busy traffic in every example" (seed: u32) 
 
 test "a patient student gets through busy traffic in any junction" (seed: u32) {
   check_patient_student(invented(seed), seed)
+}
+
+test "drivers who can't get past the queue behind her leave elsewhere, and she gets her gap" {
+  junction = described("""
+    name Tailback
+    drive left
+    lanes 2
+    road 5 South
+      priority entering
+      exit none
+    road 8 West
+    road 11 North
+      arrows none
+    road 2 East
+      arrows 1
+      exit must | no
+    """)
+
+  // She stops just before West, so that the outer lane fills up behind her.
+  var drive = Drive.new(junction, 5, 11, :busy, each(0..4))
+  while drive.trip().along < 3 { expect drive.play(:ahead) }
+  for _ in 0..80 { expect drive.play(:wait) }
+  while not judge.faults(junction, drive.scene.student, drive.scene.sightings(), :inward)
+      .is_empty() {
+    expect drive.turns.size < 200 and drive.play(:wait)
+  }
 }
 
 test "the traffic and the marks are the same whichever exit she wants" (
