@@ -1,3 +1,4 @@
+import random
 import ./examples
 import ./samples { crossroads, described, invented, lane_drop, moves }
 
@@ -61,6 +62,31 @@ test "a patient student gets through busy traffic in every example" (seed: u32) 
 
 test "a patient student gets through busy traffic in any junction" (seed: u32) {
   check_patient_student(invented(seed), seed)
+}
+
+test "wherever she stops on the ring to think, a signal then gets her a gap" (seed: u32) {
+  junction = if seed % 2 == 0 { invented(seed) } else { copy examples.all()[seed / 2 % 6] }
+  entry = junction.entries()[0]
+  var drive = Drive.new(junction, entry, junction.exits_from(entry)[0], :busy, seed)
+  var rng = random.new(seed)
+  for _ in 0..rng.below(30) {
+    move = [Move.ahead, :ahead, :outward, :inward][rng.below(4)]
+    if drive.trip().after(junction, move) is some(next) and not next.has_left() {
+      expect drive.play(move)
+    }
+  }
+
+  while not drive.trip().is_on_ring() { expect drive.play(:ahead) }
+  for _ in 0..60 { expect drive.play(:wait) }
+  for (move, signal) in [(Move.inward, Signal.inward), (:outward, :outward), (:leave, :outward)] {
+    if drive.trip().after_lawful(junction, move) is none { continue }
+    var trying = copy drive
+    trying.signal(signal)
+    while not judge.faults(junction, trying.scene.student, trying.scene.sightings(), move)
+        .is_empty() {
+      expect trying.turns.size < drive.turns.size + 100 and trying.play(:wait)
+    }
+  }
 }
 
 test "drivers who can't get past the queue behind her leave elsewhere, and she gets her gap" {

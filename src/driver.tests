@@ -1,4 +1,4 @@
-import ./samples { crossroads, trip_after }
+import ./samples { crossroads, every_way_out, invented, trip_after }
 
 // From South, the student passes West's exit at spot 17, and its entry at 19.
 const waiting_at_west = Driver {
@@ -40,6 +40,30 @@ test "a driver who can't change lanes in time goes around again" {
   last_chance = from_south("iaaa a aaaa aaaaaa aa", 3)
   expect decision(last_chance, student_at(10, 0, :off)) == (:outward, none)
   expect decision(last_chance, student_at(1, 0, :off)) == (:ahead, none)
+}
+
+// Where the driver leaves the ring, if nothing is in the way.
+fn way_out_taken(junction: Junction, take driver: Driver) -> Int {
+  far_off = Sighting { place: Trip.start(driver.car.trip.entry, 0).place() }
+  while not driver.car.trip.has_left() {
+    expect driver.car.trip.lap() < 8
+    (move, _) = driver.decide(junction, [], far_off)
+    driver.car.trip = driver.car.trip.after_lawful(junction, move) else panic("it isn't lawful")
+  }
+
+  driver.car.trip.along
+}
+
+test "a driver who has been around leaves by the first exit that the markings allow" (seed: u32) {
+  junction = invented(seed)
+  entry = junction.entries()[0]
+  for lane in 0..junction.lanes {
+    trip = Trip { ..Trip.start(entry, 0), lane, along: 24 + seed % 24 }
+    first = every_way_out(junction, trip, 6).map(left => left.along).min() else continue
+    for exit in junction.exits_from(entry) {
+      expect way_out_taken(junction, Driver { car: Car { trip }, exit }) == first
+    }
+  }
 }
 
 test "a driver signals after the exit before theirs" {

@@ -1,5 +1,5 @@
 import random
-import ./samples { crossroads, invented, lane_drop, trip_after }
+import ./samples { crossroads, every_way_out, invented, lane_drop, trip_after }
 
 const west = 9
 const east = 3
@@ -22,22 +22,6 @@ test lap_for {
 test "a lane that has to leave can put an exit out of reach for good" {
   expect earliest_lap(lane_drop(), trip_after(lane_drop(), "aaaa a aaaa"), 6) == 1
   expect earliest_lap(lane_drop(), trip_after(lane_drop(), "aaaa a aaaa aa"), 6) is none
-}
-
-// Tries every lawful move from every position, with no thought for laps or goals.
-fn every_way_out(junction: Junction, start: Trip, most_laps: Int) -> List<Trip> {
-  var seen = Set.of([start]), pending: List<Trip> = [start]
-  while pending.pop() is some(trip) {
-    if trip.has_left() or trip.lap() > most_laps { continue }
-    for move in Move.all {
-      if trip.after_lawful(junction, move) is some(next) and not seen.has(next) {
-        seen.add(next)
-        pending.push(next)
-      }
-    }
-  }
-
-  seen.keys().filter(trip => trip.has_left())
 }
 
 test "the earliest lap is the one that a search of twelve laps finds" (seed: u32, length: u8) {

@@ -59,6 +59,22 @@ pub fn trip_after(junction: Junction, letters: Str) -> Trip {
   trip
 }
 
+// Tries every lawful move from every position, with no thought for laps or goals.
+pub fn every_way_out(junction: Junction, start: Trip, most_laps: Int) -> List<Trip> {
+  var seen = Set.of([start]), pending: List<Trip> = [start]
+  while pending.pop() is some(trip) {
+    if trip.has_left() or trip.lap() > most_laps { continue }
+    for move in Move.all {
+      if trip.after_lawful(junction, move) is some(next) and not seen.has(next) {
+        seen.add(next)
+        pending.push(next)
+      }
+    }
+  }
+
+  seen.keys().filter(trip => trip.has_left())
+}
+
 // Any junction that a description could give, with markings and priorities drawn from the seed.
 pub fn invented(seed: u32) -> Junction {
   var rng = random.new(seed)
