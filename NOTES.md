@@ -32,8 +32,8 @@
 - A signal takes no turn, and stays on until she cancels it.
 - Going ahead in a lane that has to leave takes the exit. That's never a fault against her entry lane's arrows.
 - A drive ends as soon as she leaves the ring, by any exit.
-- Traffic never puts an exit out of reach, since she can wait for a gap, even on the ring.
-- Other drivers keep the rules that she's judged by. One who misses a lane change goes around, and then takes any exit.
+- Traffic never puts an exit out of reach, since she can signal and wait for a gap, even on the ring. A steady stream may leave none until she signals.
+- Other drivers keep the rules that she's judged by. One who misses a lane change goes around, and then makes for the nearest exit.
 - Trying again from the review forgets the later turns and their faults. The same moves then meet the same traffic.
 - The notice and her faults come before the list of markings, so that on a small screen it's the list that's cut short.
 - Swapping the side of the road mirrors the junction, for this run only. Nothing is saved.

@@ -66,14 +66,11 @@ fn is_asked_for_gap(from: Place, to: Place, student: Sighting) -> Bool {
 // The lawful moves that keep the driver's exit in reach, with the best first.
 fn Driver.useful_moves(self, junction: Junction) -> List<Move> {
   trip = @car.trip
-
-  // A driver who has had to go around again settles for any exit.
-  if trip.lap() > 0 and trip.after_lawful(junction, :leave) is not none { return [:leave] }
-  goal = @goal(junction) else return []
+  (exit, goal) = @aim(junction) else return []
   if trip.along == goal { return [:leave] }
 
   is_too_far_in =
-    goal - trip.along <= lengths_to_move_out and trip.lane >= junction.exit_lanes(@exit)
+    goal - trip.along <= lengths_to_move_out and trip.lane >= junction.exit_lanes(exit)
   moves: [Move; 3] = if is_too_far_in {
     [:outward, :ahead, :inward]
   } else {
@@ -85,8 +82,12 @@ fn Driver.useful_moves(self, junction: Junction) -> List<Move> {
   })
 }
 
-fn Driver.goal(self, junction: Junction) -> Int? {
-  along_at_exit(@car.trip.entry, @exit, try route.earliest_lap(junction, @car.trip, @exit))
+// The exit that the driver is making for, and how far along it is. One who has had to go around
+// again settles for the nearest, since a queue may be blocking the way to their own.
+fn Driver.aim(self, junction: Junction) -> (Hour, Int)? {
+  trip = @car.trip
+  exit = if trip.lap() > 0 { try route.nearest_exit(junction, trip) } else { @exit }
+  (exit, along_at_exit(trip.entry, exit, try route.earliest_lap(junction, trip, exit)))
 }
 
 // The signal for what the driver means to do next.
@@ -101,7 +102,7 @@ pub fn Driver.signal(self, junction: Junction) -> Signal {
     :outward if trip.is_at_exit(junction) and trip.lane < junction.exit_lanes(trip.hour()) => :off
     :outward => :outward
     :ahead | :wait => {
-      is_near = @goal(junction) is some(goal) and goal - trip.along <= lengths_to_signal
+      is_near = @aim(junction) is some((_, goal)) and goal - trip.along <= lengths_to_signal
       if is_near { :outward } else { :off }
     }
   }

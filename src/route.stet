@@ -176,3 +176,13 @@ pub fn earliest_lap(junction: Junction, trip: Trip, exit: Hour) -> Int? {
 
   none
 }
+
+// The first exit that the car can lawfully take, on this lap or a later one.
+pub fn nearest_exit(junction: Junction, trip: Trip) -> Hour? {
+  ways_out = junction.exits_from(trip.entry).filter_map(exit => {
+    (along_at_exit(trip.entry, exit, try earliest_lap(junction, trip, exit)), exit)
+  })
+
+  (_, nearest) = try ways_out.min()
+  nearest
+}
