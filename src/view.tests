@@ -2,6 +2,7 @@ import random
 import extra/tui
 import ./drive { Drive }
 import ./examples
+import ./junction { Junction }
 import ./samples { described, invented }
 import ./words
 
@@ -24,8 +25,8 @@ fn sidebar(frame: tui.Frame) -> Text {
   rows.join(" ").words().list().join(" ")
 }
 
-fn screen_after(keys: Str) -> Text {
-  var app = App.new(examples.all(), 1), session = ui.Session.new((80, 24))
+fn screen_after(keys: Str, junctions: List<Junction> = examples.all()) -> Text {
+  var app = App.new(junctions, 1), session = ui.Session.new((80, 24))
   session.send_keys(typed(keys), uses_alt: false)
   sidebar(render(edit session, edit app))
 }
@@ -105,6 +106,14 @@ test "she isn't told to go around from a lane that has to leave" {
   in_turbo = screen_after("vvvv tt \r ^^^^ ^ ^^^^")
   expect in_turbo.contains("Exit 3 is out of reach from this lane.")
     and not in_turbo.contains("around")
+}
+
+test "she isn't told to take another exit from a lane that has none" {
+  walled =
+    described("name Walled\ndrive left\nlanes 2\nroad 6 South\nroad 9 West\nlines 6 to 6 solid")
+  screen = screen_after("tt \r ^^^^ ^ >", [walled])
+  expect screen.contains("is out of reach from this lane.")
+  expect not screen.contains("Take another exit")
 }
 
 test "she's warned if going around needs a change of lane" {
