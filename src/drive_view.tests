@@ -1,7 +1,7 @@
 // Follows the sidebar's advice from everywhere that she can get to, and sees where it leads.
 import ./examples
 import ./junction { Hour, Junction }
-import ./samples { invented }
+import ./samples { described, every_way_out, invented }
 import ./trip { Trip }
 
 // A drive on empty roads to each place that she can get to in two laps, lawfully or not.
@@ -38,8 +38,14 @@ fn is_carried_off(drive: Drive) -> Bool {
 
 fn check_advice(junction: Junction, entry: Hour, exit: Hour) {
   for drive in everywhere(junction, entry, exit) {
-    if drive.outlook() is :later_lap {
-      expect advice(drive).join(" ").contains("move over first") == is_carried_off(drive)
+    said = advice(drive).join(" ")
+    match drive.outlook() {
+      :this_lap => {}
+      :later_lap => expect said.contains("move over first") == is_carried_off(drive)
+      :out_of_reach => {
+        ways_out = every_way_out(junction, drive.trip(), 6)
+        expect said.contains("Take another exit") == not ways_out.is_empty()
+      }
     }
   }
 }
@@ -56,4 +62,25 @@ test "in any junction, her advice is true wherever she is" (seed: u32) {
   entry = junction.entries()[seed % junction.entries().size]
   exits = junction.exits_from(entry)
   check_advice(junction, entry, exits[seed / 7 % exits.size])
+}
+
+// Few generated junctions have a line that's solid all the way around.
+test "with lanes that are walled in, her advice is true wherever she is" {
+  west = each("may | no | no", "may | may | no", "may | may | may", "must | may | no")
+  lines = each("solid | broken", "broken | solid", "solid | solid")
+  junction = described("""
+    name Walled
+    drive left
+    lanes 3
+    road 6 South
+      arrows 1
+    road 9 West
+      arrows 1
+      exit {west}
+    road 12 North
+      arrows none
+    lines 6 to 6 {lines}
+    """)
+
+  for exit in junction.exits_from(6) { check_advice(junction, 6, exit) }
 }
