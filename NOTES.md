@@ -21,6 +21,7 @@
 - A lap of the ring is 24 lengths, and begins again where she joined it. The count of exits passed starts again with it.
 - An approach is five lengths. She starts at its far end in the kerb lane, and each approach lane leads into the ring lane that's as far from the kerb.
 - While her exit is out of reach on this lap, she's warned if her lane has to leave anywhere before her next chance at it.
+- If she crosses a solid line into a lane that has no lawful way out, she's told so, and pointed to the review.
 - She's only offered exits that she can take on her first lap.
 - The gaps that she has to leave are those on the help screen. Another car's signal counts only if its lane may take that exit, and a car in a lane that has to leave needs none.
 - Where entering traffic goes first, the ring gives way from the middle of the road's mouth, to a car within two lengths of the ring that will join or cross the lane that she's moving into.

@@ -83,6 +83,10 @@ fn outlook(drive: Drive) {
 
 // What to do about an exit that's out of reach.
 fn advice(drive: Drive) -> List<Text> {
+  if route.nearest_exit(drive.junction, drive.trip()) is none {
+    return ["So is every other exit. You can try again from the review."]
+  }
+
   lap = route.earliest_lap(drive.junction, drive.trip(), drive.exit)
     else return ["Take another exit. That's safe too."]
 
