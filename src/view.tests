@@ -83,6 +83,12 @@ test "she's told of a fault, a move that has no road, and leaving by another exi
   expect screen_after(at_mill_cross + "^^^^ ^ ^^^^ e ^").contains("You left by exit 1 instead.")
 }
 
+test "leaving by another exit isn't called faultless when it was marked" {
+  screen = screen_after(at_mill_cross + ">^^^ ^ ^^^^ e")
+  expect screen.contains("You left by exit 1 instead.") and screen.contains("1 fault.")
+  expect not screen.contains("isn't a fault")
+}
+
 test "nothing moves while she thinks" {
   var app = App.new(examples.all(), 1), session = ui.Session.new((80, 24))
   session.send_keys(typed("v t \r ^^^^"))
