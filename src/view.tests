@@ -213,6 +213,8 @@ fn check_sidebar(screen: Str, drive: Drive, is_refused: Bool) {
   expect screen.contains("Lap {trip.lap() + 1} · {trip.exits_passed(drive.junction)} exit")
   if drive.is_over() {
     expect screen.contains("You reached your exit.") == (trip.hour() == drive.exit)
+    was_lawful = drive.turns.last()?.faults == []
+    expect screen.contains("isn't a fault") == (trip.hour() != drive.exit and was_lawful)
   } else {
     expect screen.contains("is out of reach on this lap.") == (drive.outlook() is :later_lap)
     expect screen.contains("is out of reach from this lane.") == (drive.outlook() is :out_of_reach)
@@ -232,6 +234,15 @@ test "in any junction, the sidebar shows her count, her outlook and each fault" 
     drive = app.drive else panic("she's driving")
     check_sidebar(screen, drive, app.refused is not none)
     if drive.is_over() { break }
+
+    // At each exit, she also tries leaving, and then carries on as if she hadn't.
+    if drive.trip().is_at_exit(drive.junction) {
+      var leaving = copy app
+      leaving.play(:leave)
+      left = sidebar(render(edit session, edit leaving))
+      check_sidebar(left, leaving.drive else panic("she's driving"), false)
+    }
+
     session.send_keys(typed(["^", "^", "^", "v", "<", ">", ">"][rng.below(7)]), uses_alt: false)
   }
 }
