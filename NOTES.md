@@ -32,7 +32,7 @@
 - A move with no road to go to is refused. It takes no turn, and isn't marked.
 - A signal takes no turn, and stays on until she cancels it.
 - Going ahead in a lane that has to leave takes the exit. That's never a fault against her entry lane's arrows.
-- A drive ends as soon as she leaves the ring, by any exit.
+- A drive ends as soon as she leaves the ring, by any exit. Another exit than hers is no fault in itself, but the move is judged like any other.
 - Traffic never puts an exit out of reach, since she can signal and wait for a gap, even on the ring. A steady stream may leave none until she signals.
 - Other drivers keep the rules that she's judged by. One who misses a lane change goes around, and then makes for the nearest exit.
 - Trying again from the review forgets the later turns and their faults. The same moves then meet the same traffic.

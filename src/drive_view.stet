@@ -119,7 +119,8 @@ fn ending(drive: Drive) {
     ui.text("You reached your exit.", style: layout.good)
   } else {
     taken = words.short_exit_name(drive.junction, trip.entry, trip.hour())
-    ui.text("You left by {taken} instead. That isn't a fault.", style: layout.notice)
+    comfort = if drive.turns.last()?.faults == [] { " That isn't a fault." } else { "" }
+    ui.text("You left by {taken} instead.{comfort}", style: layout.notice)
   }
 
   ui.text("{words.capitalized(words.faults(drive.fault_count()))}.")
