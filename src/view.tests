@@ -274,4 +274,8 @@ test "a long list of markings doesn't cut the notice or a fault short on a small
   expect screen.contains("Exit 4 is out of reach on this lap.")
   expect screen.contains("so move over first.")
   expect screen.contains("You steered across a solid line.")
+
+  refused = screen_after("tt \r ^^< e", [junction])
+  expect refused.contains("Exit 4 is out of reach on this lap.")
+  expect refused.contains("There's no exit here.")
 }
