@@ -4,6 +4,7 @@ import ./drive { Drive }
 import ./examples
 import ./junction { Junction }
 import ./samples { described, invented }
+import ./trip { Move }
 import ./words
 
 // In a test's keys, ^ v < and > stand for the arrows, and spaces are for the reader.
@@ -208,7 +209,7 @@ test "the help fits a small screen, and keys don't drive the car while it's open
 }
 
 // The claims stop at the Drive, so this checks that the smallest screen says all that it holds.
-fn check_sidebar(screen: Str, drive: Drive, is_refused: Bool) {
+fn check_sidebar(screen: Str, drive: Drive, refused: Move?) {
   trip = drive.trip()
   expect screen.contains("Lap {trip.lap() + 1} · {trip.exits_passed(drive.junction)} exit")
   if drive.is_over() {
@@ -220,19 +221,30 @@ fn check_sidebar(screen: Str, drive: Drive, is_refused: Bool) {
     expect screen.contains("is out of reach from this lane.") == (drive.outlook() is :out_of_reach)
   }
 
-  if is_refused { return }
-  for fault in drive.turns.last()?.faults else [] { expect screen.contains(words.fault(fault)) }
+  // Nothing above the markings is cut short.
+  if words.markings(drive.junction, trip).first() is some(marking) {
+    (news, _) = screen.cut_text(marking.first_bytes(10))
+    expect not news.contains("…")
+  }
+
+  if refused is some(move) {
+    expect screen.contains(words.refusal(trip, move))
+  } else if drive.turns.last() is some(turn) {
+    for fault in turn.faults { expect screen.contains(words.fault(fault)) }
+    was_blocked = turn.move is not :wait and turn.before.student.trip == trip
+    expect screen.contains("A car is in the way, so you stay.") == was_blocked
+  }
 }
 
-test "in any junction, the sidebar shows her count, her outlook and each fault" (seed: u32) {
-  set_time_limit(120s)
-  var app = App.new([invented(seed)], seed), session = ui.Session.new((80, 24))
+// Presses keys at random in busy traffic, and checks the sidebar after each.
+fn check_random_drive(junction: Junction, seed: u32, key_count: Size) {
+  var app = App.new([junction], seed), session = ui.Session.new((80, 24))
   var rng = random.new(seed)
   session.send_keys(typed("t\r"), uses_alt: false)
-  for _ in 0..30 {
+  for _ in 0..key_count {
     screen = sidebar(render(edit session, edit app))
     drive = app.drive else panic("she's driving")
-    check_sidebar(screen, drive, app.refused is not none)
+    check_sidebar(screen, drive, app.refused)
     if drive.is_over() { break }
 
     // At each exit, she also tries leaving, and then carries on as if she hadn't.
@@ -240,15 +252,21 @@ test "in any junction, the sidebar shows her count, her outlook and each fault" 
       var leaving = copy app
       leaving.play(:leave)
       left = sidebar(render(edit session, edit leaving))
-      check_sidebar(left, leaving.drive else panic("she's driving"), false)
+      check_sidebar(left, leaving.drive else panic("she's driving"), none)
     }
 
     session.send_keys(typed(["^", "^", "^", "v", "<", ">", ">"][rng.below(7)]), uses_alt: false)
   }
 }
 
-test "a long list of markings doesn't cut the notice or a fault short on a small screen" {
-  junction = described("""
+test "in any junction, the sidebar shows her count, her outlook and each fault" (seed: u32) {
+  set_time_limit(120s)
+  check_random_drive(invented(seed), seed, 30)
+}
+
+// Its approach has more markings than a small screen has room for.
+fn wordy() -> Junction {
+  described("""
     name Wordy
     drive right
     lanes 4
@@ -267,7 +285,17 @@ test "a long list of markings doesn't cut the notice or a fault short on a small
     road 8 Fifth Street
       exit may | may | must | must
     """)
+}
 
+test "whatever she does on a crowded approach, only the markings are cut short" (seed: u32) {
+  set_time_limit(120s)
+
+  // The keys lean to the right, which takes her across the lanes when traffic keeps left.
+  check_random_drive(Junction { ..wordy(), side: :left }, seed, 6)
+}
+
+test "a long list of markings doesn't cut the notice or a fault short on a small screen" {
+  junction = wordy()
   var app = App.new([junction], 1), session = ui.Session.new((80, 24))
   session.send_keys(typed("tt \r ^^^<"), uses_alt: false)
   screen = sidebar(render(edit session, edit app))
