@@ -36,5 +36,5 @@
 - Traffic never puts an exit out of reach, since she can signal and wait for a gap, even on the ring. A steady stream may leave none until she signals.
 - Other drivers keep the rules that she's judged by. One who misses a lane change goes around, and then makes for the nearest exit.
 - Trying again from the review forgets the later turns and their faults. The same moves then meet the same traffic.
-- The notice and her faults come before the list of markings, so that on a small screen it's the list that's cut short.
+- The notice, her faults and why she didn't move come before the list of markings. On a small screen, it's the list and the remarks on other drivers that are cut short.
 - Swapping the side of the road mirrors the junction, for this run only. Nothing is saved.

@@ -27,17 +27,21 @@ pub fn show(drive: Drive, refused: Move?) {
     layout.sidebar(() => {
       dashboard(drive)
       layout.gap()
-
-      // These come before the markings, which can fill a small screen.
       if drive.is_over() { ending(drive) } else { outlook(drive) }
-      if refused is none { last_faults(drive) }
-      for line in words.markings(drive.junction, drive.trip()) { ui.text(line) }
-      layout.gap()
       if refused is some(move) {
         ui.text(words.refusal(drive.trip(), move))
+        layout.gap()
       } else {
         last_turn(drive)
       }
+
+      // A column that's too full shortens any of its paragraphs, so these get only the room that's
+      // left.
+      ui.column(height: :fill, children: () => {
+        for line in words.markings(drive.junction, drive.trip()) { ui.text(line) }
+        layout.gap()
+        if refused is none { responses(drive) }
+      })
     })
   })
 }
@@ -98,18 +102,17 @@ fn advice(drive: Drive) -> List<Text> {
   lines
 }
 
-fn last_faults(drive: Drive) {
-  turn = drive.turns.last() else return
-  for fault in turn.faults { ui.text(words.fault(fault), style: layout.bad) }
-  if not turn.faults.is_empty() { layout.gap() }
-}
-
 fn last_turn(drive: Drive) {
   turn = drive.turns.last() else return
-  if turn.move is not :wait and not drive.scene.student.is_moving {
-    ui.text("A car is in the way, so you stay.")
-  }
+  for fault in turn.faults { ui.text(words.fault(fault), style: layout.bad) }
+  was_blocked = turn.move is not :wait and not drive.scene.student.is_moving
+  if was_blocked { ui.text("A car is in the way, so you stay.") }
+  if was_blocked or not turn.faults.is_empty() { layout.gap() }
+}
 
+fn responses(drive: Drive) {
+  // Before her first turn, these are left over from the warm-up.
+  if drive.turns.is_empty() { return }
   for response in drive.scene.responses { ui.text(words.response(response), style: layout.muted) }
 }
 
