@@ -62,6 +62,13 @@ test "the sidebar gives the markings where she is" {
   expect at_second_exit.contains("Here: exit 2, High Street. Your lane may not leave.")
 }
 
+test "she isn't told to give way at a road that only leads out" {
+  top = "name Old rule\ndrive left\nlanes 1\nroad 6 South\nroad 9 West\npriority entering\n"
+  at_west = "tt \r ^^^^ ^ ^^^^^"
+  expect screen_after(at_west, [described(top)]).contains("Here: give way to cars coming in.")
+  expect not screen_after(at_west, [described(top + "arrows none")]).contains("give way")
+}
+
 test "the same drive has mirrored keys on the other side of the road" {
   arrived = "You reached your exit. No faults."
   expect screen_after("v tt \r >^^^ ^ ^^^^ ^^^^^^ ^^<^^^ <").contains(arrived)
