@@ -7,6 +7,7 @@ import ./junction { Junction }
 import ./priority { Duty }
 import ./sketch { Learner, Position, Sketch, Steering, any_sketch }
 import ./trip { Move, Trip }
+import ./words
 
 // The same car, to the model and to the program.
 data Twins { learner: Learner, trip: Trip }
@@ -87,6 +88,45 @@ fn check_markings(sketch: Sketch, junction: Junction, twins: Twins) {
 test "on empty roads, every move is possible and marked just as the description says" (seed: u32) {
   (sketch, junction) = sketched(seed, seed % 2 == 0, 4 - seed / 2 % 4)
   for twins in everywhere(sketch, junction, 48) { check_markings(sketch, junction, twins) }
+}
+
+// What she should be told on the ring: the signs at her place, and the lines beside her.
+fn signs_on_ring(sketch: Sketch, learner: Learner, half_hour: Int, column: Int) -> List<Text> {
+  var signs = List<Text>()
+  if sketch.exit_at(half_hour) is some(road) {
+    number = sketch.exits_in(learner.from, learner.driven % 24 + 1)
+    signs.push("Here: exit {number}, Road {road.clock}.")
+    signs.push(match sketch.leaving(half_hour, column) {
+      "must" => "Your lane has to leave."
+      "no" => "Your lane may not leave."
+      _ if sketch.drive(learner, :exit)?.broken is none => "Your lane may leave."
+      else => "Your entry lane wasn't for it."
+    })
+  }
+
+  for road in sketch.roads {
+    if 2 * road.clock % 24 == half_hour and road.priority == "entering" and road.arrows.size > 0 {
+      signs.push("Here: give way to cars coming in.")
+    }
+  }
+
+  for side in [Steering.left, :right] {
+    outcome = sketch.drive(learner, side) else continue
+    signs.push(
+      "The line on your {side} is {if outcome.broken is none { "broken" } else { "solid" }}."
+    )
+  }
+
+  signs
+}
+
+test "on the ring, she's told of just the signs and lines that the description has" (seed: u32) {
+  (sketch, junction) = sketched(seed, seed % 2 == 0, 4 - seed / 2 % 4)
+  for twins in everywhere(sketch, junction, 48) {
+    :circling(half_hour, column) = twins.learner.position else continue
+    expect words.markings(junction, twins.trip).sorted()
+      == signs_on_ring(sketch, twins.learner, half_hour, column).sorted()
+  }
 }
 
 fn in_every_state(trip: Trip) -> List<Sighting> {
