@@ -73,7 +73,7 @@ pub fn Junction.exit_lanes(self, hour: Hour) -> LaneCount {
 pub fn Junction.has_exit(self, hour: Hour) -> Bool { @exit_lanes(hour) > 0 }
 
 pub fn Junction.gives_priority_to_entering(self, hour: Hour) -> Bool {
-  @roads[hour] is some(road) and road.priority is :entering
+  @roads[hour] is some(road) and road.priority is :entering and not road.arrows.is_empty()
 }
 
 // The roads that lead in.
