@@ -1,10 +1,13 @@
 # Notes
 
 ## Open questions
-- **Do the arrows on an approach bind the driver?** Countries differ. Here they do, for the first lap: an exit that her entry lane's arrows don't show is out of reach until she has been around once. An instructor who means them as advice can write `any` for the lane.
+- **Do the arrows on an approach bind the driver?** Countries differ. Here they do, for the first lap: an exit that her entry lane's arrows don't show is out of reach until she has been around once, unless a lane has to leave there. An instructor who means them as advice can write `any` for the lane.
 - **Should a missing or misleading signal be marked?** The spec says that moves are judged only by markings and priorities, so it isn't. A signal only changes what other drivers do.
 - **What if her lane has to leave before she can go around again?** She follows it off the roundabout, and the drive ends at another exit. That isn't a fault.
 - **Who goes first when she steers out of a lane just where it has to leave, and a car further in is leaving?** The markings don't say. She gives way, since the other driver takes her for leaving too.
+- **Should a queue in the outer lane block her way into an inner one?** Only a car in the place where her move ends blocks her. So where entering traffic goes first, she can join an inner lane across a car that's standing in the outer one, and isn't marked. She could be held at the line instead.
+- **Should other drivers ever give a signal that misleads?** One who signals to leave from an inner lane, and finds a car in the way, carries on around. She isn't marked for having trusted the signal. They could wait at the exit instead, and hold up their lane.
+- **Should she be told when one more lap won't be enough?** Where there are few places to change lanes, her exit can be two or more laps away. She's told "Going once more around is safe" on each of them.
 
 ## Rules that must always hold
 1. The third exit is the third way out that I come to after my entry. A road that only leads in isn't counted, and my own road comes last.

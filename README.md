@@ -77,8 +77,8 @@ These hold for every junction, once it has been read.
 **Moves and faults**
 - A move takes her car where she asked, or leaves it in place if another car is there. It adds one turn to the record and alters no other. A refused move changes nothing in the drive, and a signal changes only her signal. Nothing changes a drive's junction or her exit.
 - A move has a fault exactly when it breaks a marking, runs a stop line or fails to give way. Her signal makes no difference to that.
-- Waiting is never a fault. Nor is carrying on around, on any lap, except for failing to give way where entering traffic goes first. No move gains a fault by being made a lap later.
-- If two cars start side by side, on a road, on the ring or where they join, and moves that break no marking would cross or meet, one has to give way. If both make for a free place between them, that's whichever moves second. This leaves out a car that signals to leave at an exit and then stays on the ring.
+- Waiting is never a fault. Nor is keeping to a lane that carries on around, on any lap, except for failing to give way where entering traffic goes first. A move on the ring that has no fault has none a lap later either.
+- If two cars start side by side, on a road, on the ring or where they join, and moves that break no marking would cross or meet, one has to give way. If both make for a free place between them, that's whichever moves second. This leaves out a car that signals to leave at an exit and then stays on the ring, as other drivers do if their way out is blocked.
 - Two cars that keep their lanes never each have to give way to the other.
 
 **Other drivers**
@@ -90,7 +90,9 @@ The proofs stop at the program's state. They take as given where each move leads
 
 ## What's only tested
 - Reading a description, where each move leads, which marking it breaks, and exactly which cars she has to give way to. src/sketch.tests states those a second time, in an instructor's terms. It's compared with the program on generated junctions of one to four lanes, on both sides of the road, for every move from every place, and against a car in every other place.
-- The keys, the picture, the replay's timer and all that the screens say. In generated junctions at 80 by 24, the sidebar is checked against the drive's count, outlook and faults.
-- Where a replay starts, the earlier change of lane that it names, and the warning that her lane has to leave.
+- The keys, the picture, the replay's timer and all that the screens say. In generated junctions at 80 by 24, the sidebar is checked against the drive's count, outlook and faults, and the signs that it gives on the ring against src/sketch.tests.
+- Where a replay starts, and the earlier change of lane that it names.
+- The advice once her exit is out of reach: whether her lane has to leave first, and whether any other exit is left.
 - That she's only offered exits that are in reach at the start.
-- That nothing moves between keys, that other drivers are shown every car and react to signals, and that traffic never locks up, in generated junctions.
+- That nothing moves between keys, and that other drivers are shown every car and react to signals.
+- That traffic clears while she stays off the ring, that a signal gets her a gap on it, and that a driver who has been around takes the nearest exit, in generated junctions.
