@@ -1,13 +1,8 @@
 # Notes
 
 ## Open questions
-- **Do the arrows on an approach bind the driver?** Countries differ. Here they do, for the first lap: an exit that her entry lane's arrows don't show is out of reach until she has been around once, unless a lane has to leave there. An instructor who means them as advice can write `any` for the lane.
-- **Should a missing or misleading signal be marked?** The spec says that moves are judged only by markings and priorities, so it isn't. A signal only changes what other drivers do.
-- **What if her lane has to leave before she can go around again?** She follows it off the roundabout, and the drive ends at another exit. That isn't a fault.
-- **Who goes first when she steers out of a lane just where it has to leave, and a car further in is leaving?** The markings don't say. She gives way, since the other driver takes her for leaving too.
-- **Should a queue in the outer lane block her way into an inner one?** Only a car in the place where her move ends blocks her. So where entering traffic goes first, she can join an inner lane across a car that's standing in the outer one, and isn't marked. She could be held at the line instead.
-- **Should other drivers ever give a signal that misleads?** One who signals to leave from an inner lane, and finds a car in the way, carries on around. She isn't marked for having trusted the signal. They could wait at the exit instead, and hold up their lane.
-- **Should she be told when one more lap won't be enough?** Where there are few places to change lanes, her exit can be two or more laps away. She's told "Going once more around is safe" on each of them.
+- **Should drivers keep to a lane that leads to their exit where there's no spiral, too?** The ticket says that they do, and also that such a junction keeps its seeded traffic. There, a driver who has to give way to a car coming in sometimes moves inward to pass it. That's kept. In a junction with a spiral anywhere, the driver waits.
+- **Should the approach say where her lane leads?** The ticket says "on any ring", so the sentence begins once she has joined it. Until then, the sidebar lists each lane's arrows.
 
 ## Rules that must always hold
 1. The third exit is the third way out that I come to after my entry. A road that only leads in isn't counted, and my own road comes last.
@@ -19,25 +14,37 @@
 7. Nothing moves while I think, and two cars are never in the same place.
 8. Where my path and that of a car beside me would meet, one of us has to give way, unless a signal misleads.
 9. Trying again gives me just the moment that the review shows.
+10. Keeping to my lane takes me exactly where the sidebar says it leads.
+11. Every rule here holds on a spiral too, and following one is keeping to my lane.
+12. A junction with no spiral has the same moves, faults and seeded traffic as it had before there were spirals.
 
 ## Other rules
 - A lap of the ring is 24 lengths, and begins again where she joined it. The count of exits passed starts again with it.
 - An approach is five lengths. She starts at its far end in the kerb lane, and each approach lane leads into the ring lane that's as far from the kerb.
+- The arrows on an approach bind her for the first lap: an exit that her entry lane's arrows don't show is out of reach until she has been around once, unless a lane has to leave there. An instructor who means them as advice can write `any` for the lane.
+- Steering at a spiral's exit takes her to wherever the next lane on that side goes, across the line between those two lanes. It's refused if there's no such lane, or that lane has to leave.
+- On a ring of two or more lanes, the markings begin with the exits that she could take on this lap by only going ahead and then leaving, without breaking a marking, and with any at which her lane has to leave on this lap. Neither depends on her own exit.
+- She's told "Going once more around is safe" on each lap that her exit is out of reach, even if it's two or more laps away.
 - While her exit is out of reach on this lap, she's warned if her lane has to leave anywhere before her next chance at it.
 - If she crosses a solid line into a lane that has no lawful way out, she's told so, and pointed to the review.
 - She's only offered exits that she can take on her first lap.
 - The gaps that she has to leave are those on the help screen. Another car's signal counts only if its lane may take that exit, and a car in a lane that has to leave needs none.
+- Giving way follows the lanes through a spiral. When she joins or changes lanes, a car counts if its lane is about to become one that she joins, crosses or moves into, at the same distances as anywhere else.
 - Where entering traffic goes first, the ring gives way from the middle of the road's mouth, to a car within two lengths of the ring that will join or cross the lane that she's moving into.
 - Leaving from an inner lane gives way to a car further out that's level with her, or moving up one length behind, unless it shows that it will leave too.
 - Steering out of a lane at the place where it has to leave gives way to a car that's level with her in any further lane that may leave there, whether it signals or not.
 - If two cars make for the same free place from either side, it goes to the one that moves first. She always moves before the other drivers.
 - A move that breaks a rule is made, and marked. If a car is in the place where it would end, she stays where she is, the turn passes, and the attempt is still judged.
+- Only a car in the place where her move ends blocks her. So where entering traffic goes first, she can join an inner lane across a car that's standing in the outer one, and isn't marked.
 - A move with no road to go to is refused. It takes no turn, and isn't marked.
-- A signal takes no turn, and stays on until she cancels it.
-- Going ahead in a lane that has to leave takes the exit. That's never a fault against her entry lane's arrows.
+- A signal takes no turn, and stays on until she cancels it. It only changes what other drivers do, so a missing or misleading one isn't marked.
+- Going ahead in a lane that has to leave takes the exit. That's never a fault against her entry lane's arrows, nor for ending the drive before she could go around again.
 - A drive ends as soon as she leaves the ring, by any exit. Another exit than hers is no fault in itself, but the move is judged like any other.
 - Traffic never puts an exit out of reach, since she can signal and wait for a gap, even on the ring. A steady stream may leave none until she signals.
 - Other drivers keep the rules that she's judged by. One who misses a lane change goes around, and then makes for the nearest exit.
+- In a junction with a spiral, a driver whose lane leads to the exit that they're making for doesn't change lanes, or signal a change.
+- A driver who signals to leave from an inner lane, and finds a car in the way, carries on around. She isn't marked for having trusted the signal.
+- On a move that didn't give way, the review picks out every car that she should have given way to, even without colour.
 - Trying again from the review forgets the later turns and their faults. The same moves then meet the same traffic.
 - The notice, her faults and why she didn't move come before the list of markings. On a small screen, it's the list and the remarks on other drivers that are cut short.
 - Swapping the side of the road mirrors the junction, for this run only. Nothing is saved.
