@@ -1,4 +1,6 @@
+import codec
 import random
+import sha256
 import ./examples
 import ./samples { crossroads, described, invented, lane_drop, moves }
 
@@ -176,4 +178,31 @@ test "after a rewind, the same moves meet the same traffic" (seed: u16) {
   expect drive.turns.size == 4
   for move in moves("ww a aaa") { expect drive.play(move) }
   expect drive.scene.drivers == first_time.scene.drivers and drive.trip() == first_time.trip()
+}
+
+// Sums up where every car went, how it signalled and what she was marked for, in random drives
+// through busy traffic.
+fn fingerprint(junctions: [Junction]) -> Text {
+  var record = ""
+  for seed, junction in junctions {
+    for entry in junction.entries() {
+      var drive = Drive.new(junction, entry, junction.exits_from(entry)[0], :busy, seed)
+      var rng = random.new(seed)
+      while not drive.is_over() and drive.turns.size < 60 {
+        if rng.chance(0.2) { drive.signal(Signal.all[rng.below(3)]) }
+        was_played = drive.play([Move.wait, :ahead, :ahead, :outward, :inward][rng.below(5)])
+        record.add("{was_played} {drive.trip().place()} {drive.scene.sightings()}\n")
+      }
+
+      record.add("{drive.turns.map(turn => turn.faults)}\n")
+    }
+  }
+
+  codec.hex(sha256.sha256(record))[..16]
+}
+
+// These were taken before there were spirals.
+test "a junction with no spiral keeps its moves, faults and seeded traffic" {
+  expect fingerprint(examples.all()[..6]) == "89cb77c534bc69bc"
+  expect fingerprint(List.filled_by(40, seed => invented(u32(seed)))) == "ac832053f1415a9e"
 }
