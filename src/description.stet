@@ -66,7 +66,7 @@ fn read_outline(text: Str) -> Outline {
       "name" | "about" | "drive" | "lanes" => outline.top.add(line)
       "road" => outline.roads.push(RoadSection { heading: line })
       "lines" => outline.stretches.push(line)
-      "arrows" | "solid" | "exit" | "priority" => {
+      "arrows" | "solid" | "exit" | "priority" | "spiral" => {
         if outline.roads.is_empty() {
           fail line.mistake("`{line.word}` has to come after a `road`")
         }
@@ -83,7 +83,12 @@ fn read_outline(text: Str) -> Outline {
 fn Line.mistake(self, message: Str) -> Mistake { Mistake { line: @number, message } }
 
 fn Section.add(edit self, take line: Line) {
-  if line.value.is_empty() { fail line.mistake("`{line.word}` needs a value") }
+  if line.word == "spiral" {
+    if not line.value.is_empty() { fail line.mistake("write `spiral` alone on its line") }
+  } else if line.value.is_empty() {
+    fail line.mistake("`{line.word}` needs a value")
+  }
+
   if @find(line.word) is some(earlier) {
     fail line.mistake("`{line.word}` was already given on line {earlier.number}")
   }
@@ -134,6 +139,14 @@ fn add_road(edit junction: Junction, section: RoadSection) -> Hour {
   var road = Road { name, arrows: [] }
   if section.settings.find("exit") is some(line) {
     (road.exit_lanes, road.exit_only_lanes) = read_exit(junction, line)
+  }
+
+  if section.settings.find("spiral") is some(line) {
+    if road.exit_only_lanes == 0 {
+      fail line.mistake("a spiral needs a lane that `must` leave at this road")
+    }
+
+    road.is_spiral = true
   }
 
   if section.settings.find("priority") is some(line) {

@@ -78,6 +78,7 @@ test complaint {
   "name A\nname B"                        => "2: `name` was already given on line 1"
   "\ncolour red"                          => "2: there's no setting called `colour`"
   "arrows 1"                              => "1: `arrows` has to come after a `road`"
+  "spiral"                                => "1: `spiral` has to come after a `road`"
   "name A\ndrive up"                      => "2: write `drive left` or `drive right`"
   "name A\ndrive left\nlanes 0"           => "3: the ring can have from 1 to 4 lanes"
   "name A\ndrive left\nlanes 1\nroad 6 B" => "a junction needs at least two roads"
@@ -89,23 +90,28 @@ fn complaint_about(settings: Str) -> Text {
 }
 
 test complaint_about {
-  "arrows any | 2"         => "accepted"
-  "road 1 Near"            => "6: this road has to be at least two hours from North"
-  "road 13 Far"            => "6: `13` isn't an hour from 1 to 12"
-  "road 3"                 => "6: write the road's hour and then its name, as in `road 6 Mill Lane`"
-  "arrows 1 | 3"           => "6: there's no exit 3, since the last one is 2"
-  "arrows left"            => "6: `left` isn't an exit's number"
-  "arrows 1 |"             => "6: each lane needs at least one exit"
-  "arrows 1 | 2 | 2"       => "6: this road has more lanes than the ring"
-  "arrows none\nexit none" => "6: this road leads neither in nor out"
-  "arrows 1 | 2\nsolid 4"  => "7: with 2 lanes, the lines can be solid for 0 to 3 lengths"
-  "solid 1"                => "6: `solid` is for the lines between two or more approach lanes"
-  "exit may"               => "6: write `must`, `may` or `no` for each lane of the ring, with | between them"
-  "exit no | may"          => "6: from the outer lane inward, the order has to be `must`, `may`, `no`"
-  "exit must | must"       => "6: one lane has to carry on around"
-  "priority buses"         => "6: the priority is `ring`, `stop` or `entering`"
-  "lines 6 solid"          => "6: write it as in `lines 6 to 9 solid`"
-  "lines 6 to 9 dotted"    => "6: write `solid` or `broken`, once for all the lines or once for each"
+  "arrows any | 2"                 => "accepted"
+  "road 1 Near"                    => "6: this road has to be at least two hours from North"
+  "road 13 Far"                    => "6: `13` isn't an hour from 1 to 12"
+  "road 3"                         => "6: write the road's hour and then its name, as in `road 6 Mill Lane`"
+  "arrows 1 | 3"                   => "6: there's no exit 3, since the last one is 2"
+  "arrows left"                    => "6: `left` isn't an exit's number"
+  "arrows 1 |"                     => "6: each lane needs at least one exit"
+  "arrows 1 | 2 | 2"               => "6: this road has more lanes than the ring"
+  "arrows none\nexit none"         => "6: this road leads neither in nor out"
+  "arrows 1 | 2\nsolid 4"          => "7: with 2 lanes, the lines can be solid for 0 to 3 lengths"
+  "solid 1"                        => "6: `solid` is for the lines between two or more approach lanes"
+  "exit may"                       => "6: write `must`, `may` or `no` for each lane of the ring, with | between them"
+  "exit no | may"                  => "6: from the outer lane inward, the order has to be `must`, `may`, `no`"
+  "exit must | must"               => "6: one lane has to carry on around"
+  "priority buses"                 => "6: the priority is `ring`, `stop` or `entering`"
+  "lines 6 solid"                  => "6: write it as in `lines 6 to 9 solid`"
+  "lines 6 to 9 dotted"            => "6: write `solid` or `broken`, once for all the lines or once for each"
+  "spiral"                         => "6: a spiral needs a lane that `must` leave at this road"
+  "exit none\nspiral"              => "7: a spiral needs a lane that `must` leave at this road"
+  "spiral\nexit must | no"         => "accepted"
+  "exit must | no\nspiral yes"     => "7: write `spiral` alone on its line"
+  "exit must | no\nspiral\nspiral" => "8: `spiral` was already given on line 7"
 }
 
 test "a junction needs a way in and a way out" {
@@ -120,4 +126,12 @@ test "an arrow that can't be followed is a mistake" {
     == "6: a lane here is for exit 2, {no_way}"
   expect complaint_about("exit must | no\nlines 6 to 12 solid")
     == "4: a lane here is for exit 2, {no_way}"
+}
+
+test "arrows are checked with the spiral counted" {
+  turbo = "arrows 1 | 2\nroad 3 East\nexit must | no\narrows none\nlines 6 to 6 solid\n"
+  top = "name A\ndrive left\nlanes 2\nroad 12 North\n"
+  south = "road 6 South\narrows none"
+  expect complaint(top + turbo + south).starts_with("5: a lane here is for exit 2")
+  expect complaint(top + turbo + "spiral\n" + south) == "accepted"
 }

@@ -31,6 +31,8 @@ pub data Road {
   // How many ring lanes may leave here, counting from the outer one, and how many of those have to.
   exit_lanes: LaneCount = 1,
   exit_only_lanes: LaneCount = 0,
+  // Whether the lanes that carry on past the exit take the place of those that have to leave.
+  is_spiral: Bool = false,
 } where exit_only_lanes <= exit_lanes
 
 pub data Junction {
@@ -71,6 +73,11 @@ pub fn Junction.exit_lanes(self, hour: Hour) -> LaneCount {
 }
 
 pub fn Junction.has_exit(self, hour: Hour) -> Bool { @exit_lanes(hour) > 0 }
+
+// How many lanes nearer the kerb the ring's lanes wind, between this road's exit and its middle.
+pub fn Junction.spiral_lanes(self, hour: Hour) -> LaneCount {
+  if @roads[hour] is some(road) and road.is_spiral { road.exit_only_lanes } else { 0 }
+}
 
 pub fn Junction.gives_priority_to_entering(self, hour: Hour) -> Bool {
   @roads[hour] is some(road) and road.priority is :entering and not road.arrows.is_empty()

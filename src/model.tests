@@ -12,10 +12,10 @@ import ./words
 // The same car, to the model and to the program.
 data Twins { learner: Learner, trip: Trip }
 
-fn sketched(seed: Int, keeps_left: Bool, lanes: Int) -> (Sketch, Junction) {
+fn sketched(seed: Int, keeps_left: Bool, lanes: Int, may_spiral: Bool) -> (Sketch, Junction) {
   var rng = random.new(seed)
   loop {
-    sketch = any_sketch(edit rng, keeps_left, lanes)
+    sketch = any_sketch(edit rng, keeps_left, lanes, may_spiral)
     junction = description.parse(sketch.description()) catch mistake {
       expect mistake.message.contains("leave it no way there")
       continue
@@ -86,7 +86,7 @@ fn check_markings(sketch: Sketch, junction: Junction, twins: Twins) {
 }
 
 test "on empty roads, every move is possible and marked just as the description says" (seed: u32) {
-  (sketch, junction) = sketched(seed, seed % 2 == 0, 4 - seed / 2 % 4)
+  (sketch, junction) = sketched(seed, seed % 2 == 0, 4 - seed / 2 % 4, each(false, true))
   for twins in everywhere(sketch, junction, 48) { check_markings(sketch, junction, twins) }
 }
 
@@ -121,7 +121,7 @@ fn signs_on_ring(sketch: Sketch, learner: Learner, half_hour: Int, column: Int) 
 }
 
 test "on the ring, she's told of just the signs and lines that the description has" (seed: u32) {
-  (sketch, junction) = sketched(seed, seed % 2 == 0, 4 - seed / 2 % 4)
+  (sketch, junction) = sketched(seed, seed % 2 == 0, 4 - seed / 2 % 4, each(false, true))
   for twins in everywhere(sketch, junction, 48) {
     :circling(half_hour, column) = twins.learner.position else continue
     expect words.markings(junction, twins.trip).sorted()
@@ -171,7 +171,7 @@ test "she has to give way to just the cars that the rules name, on one to four l
   (keeps_left, lanes) = (each(true, false), each(1..5))
   var duties = Set<Text>()
   for seed in 0..16 {
-    (sketch, junction) = sketched(seed, keeps_left, lanes)
+    (sketch, junction) = sketched(seed, keeps_left, lanes, false)
     duties.add_all(check_giving_way(sketch, junction))
   }
 

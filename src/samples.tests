@@ -44,6 +44,22 @@ pub fn lane_drop() -> Junction {
     """)
 }
 
+// At West, the two outer lanes have to leave, and the other two take their place.
+pub fn double_spiral() -> Junction {
+  described("""
+    name Double spiral
+    drive left
+    lanes 4
+    road 6 South
+      arrows 1 | 1 | 1 2 | 2 3
+    road 9 West
+      arrows 1 | 1 | 1 2 | 2
+      exit must | must | may | no
+      spiral
+    road 12 North
+    """)
+}
+
 // One letter for each move: wait, ahead, outward, inward or leave. Spaces are for the reader.
 pub fn moves(letters: Str) -> List<Move> {
   letters.bytes.filter_map(letter => Move.all.first_where(move => move.name[0] == letter))

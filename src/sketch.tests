@@ -10,6 +10,7 @@ pub data RoadSketch {
   solid: Int,
   priority: Text,
   exit: List<Text>,
+  is_spiral: Bool,
 }
 
 pub data Stretch { from: Int, to: Int, kinds: List<Text> }
@@ -54,6 +55,13 @@ pub fn Sketch.exit_at(self, half_hour: Int) -> read RoadSketch? {
 // What the ring's arrows say here: must, may or no.
 pub fn Sketch.leaving(self, half_hour: Int, column: Int) -> Text {
   if @exit_at(half_hour) is some(road) { road.exit[column] } else { "no" }
+}
+
+// How many columns to the right a lane that carries on has moved, one length after this place.
+// Past a spiral's exit, it's nearer the kerb by one for each lane that must leave.
+fn Sketch.drift(self, half_hour: Int) -> Int {
+  road = @exit_at(half_hour) else return 0
+  if road.is_spiral { -@turn() * road.exit.count(word => word == "must") } else { 0 }
 }
 
 // The ring's column that an approach lane leads into, which is as far from the kerb.
@@ -122,7 +130,7 @@ pub fn Sketch.drive(self, learner: Learner, steering: Steering) -> Outcome? {
 
       if not 0 <= column + shift < @lanes { return none }
       if @leaving(half_hour, column + shift) == "must" { return none }
-      position = Position.circling(@onward(half_hour, 1), column + shift)
+      position = Position.circling(@onward(half_hour, 1), column + shift + @drift(half_hour))
       is_solid = shift != 0 and @is_solid(half_hour, min(column, column + shift))
       Outcome {
         learner: Learner { ..learner, position, driven: learner.driven + 1 },
@@ -255,6 +263,7 @@ pub fn Sketch.description(self) -> Text {
     arrows = road.arrows.map(lane => lane.map(number => "{number}").join(" ")).join(" | ")
     text.add("arrows {if road.arrows.is_empty() { "none" } else { arrows }}\n")
     text.add("exit {road.exit.join(" | ")}\n")
+    if road.is_spiral { text.add("spiral\n") }
     if road.solid > 0 { text.add("solid {road.solid}\n") }
   }
 
@@ -266,7 +275,7 @@ pub fn Sketch.description(self) -> Text {
 }
 
 // The only mistake that this can have is an arrow with no way to follow it.
-pub fn any_sketch(edit rng: random.Rng, keeps_left: Bool, lanes: Int) -> Sketch {
+pub fn any_sketch(edit rng: random.Rng, keeps_left: Bool, lanes: Int, may_spiral: Bool) -> Sketch {
   var hours: List<Int> = [0]
   while hours[hours.size - 1] <= 7 { hours.push(hours[hours.size - 1] + 2 + rng.below(2)) }
 
@@ -277,7 +286,16 @@ pub fn any_sketch(edit rng: random.Rng, keeps_left: Bool, lanes: Int) -> Sketch 
   var sketch = Sketch { keeps_left, lanes, roads: [], stretches: [] }
   for index, hour in hours {
     may = if leads_out[index] { 1 + rng.below(lanes) } else { 0 }
-    must = if rng.chance(0.3) { rng.below(min(may, lanes - 1) + 1) } else { 0 }
+    most = min(may, lanes - 1)
+    is_spiral = may_spiral and most > 0 and rng.chance(0.4)
+    must = if is_spiral {
+      1 + rng.below(most)
+    } else if rng.chance(0.3) {
+      rng.below(most + 1)
+    } else {
+      0
+    }
+
     var exit: List<Text> = List.filled_by(lanes, lane => {
       if lane < must { "must" } else if lane < may { "may" } else { "no" }
     })
@@ -301,6 +319,7 @@ pub fn any_sketch(edit rng: random.Rng, keeps_left: Bool, lanes: Int) -> Sketch 
       solid: if width > 1 { rng.below(6 - width) } else { 0 },
       priority: ["ring", "stop", "entering"][rng.below(3)],
       exit,
+      is_spiral,
     })
   }
 

@@ -1,6 +1,6 @@
 // One car's way through a junction: where each move takes it, and which marking a move would break.
 // Other traffic plays no part here.
-import ./junction { Hour, Junction, Lane, approach_lengths, hour_after, hours_between }
+import ./junction { Hour, Junction, Lane, LaneCount, approach_lengths, hour_after, hours_between }
 
 // Each lane of the ring holds two cars to the hour. The road at hour h has its exit at spot 2h - 1,
 // its middle at 2h and its entry at 2h + 1.
@@ -9,7 +9,7 @@ pub const lap_lengths = 24
 pub type Spot = Int where 0 <= it < lap_lengths
 
 // Every move but `wait` goes forward by one length. `outward` and `inward` also change lanes,
-// toward the kerb and away from it.
+// toward the kerb and away from it. `ahead` keeps to the lane, even where that spirals outward.
 pub type Move = wait | ahead | outward | inward | leave
 
 // Room for one car. On a road, the number is the lengths from the ring, which start at 1.
@@ -61,6 +61,11 @@ pub fn along_at_exit(entry: Hour, exit: Hour, lap: Int) -> Int {
   claim (2 * entry + 1 + result + 1).floor_mod(lap_lengths) == 2 * exit
 
   2 * (hours_between(entry, exit) - 1) + lap * lap_lengths
+}
+
+// How many lanes nearer the kerb the ring's lanes wind, between this spot and the next.
+pub fn winding(junction: Junction, spot: Spot) -> LaneCount {
+  if spot % 2 == 1 { junction.spiral_lanes((spot + 1) / 2 % 12) } else { 0 }
 }
 
 // How many exits the car has driven past on this lap.
@@ -129,7 +134,8 @@ pub fn Trip.after(self, junction: Junction, move: Move) -> Trip? {
     :wait => self
     :ahead if @has_left() => Trip { ..self, gone: @gone + 1 }
     :ahead if @must_leave(junction) => @after_leaving(junction)
-    :ahead => Trip { ..self, along: @along + 1 }
+    :ahead if @along < 0 => Trip { ..self, along: @along + 1 }
+    :ahead => @after_following(junction, @lane)
     :outward => @after_changing(junction, try Lane.of(@lane - 1))
     :inward => @after_changing(junction, try Lane.of(@lane + 1))
     :leave => @after_leaving(junction)
@@ -151,7 +157,12 @@ fn Trip.after_changing(self, junction: Junction, lane: Lane) -> Trip? {
   }
 
   if lane >= junction.lanes or @lane_ends(junction, lane) { return none }
-  Trip { ..self, lane, along: @along + 1 }
+  @after_following(junction, lane)
+}
+
+// One length further around the ring, wherever `lane` goes from here. It mustn't be one that ends.
+fn Trip.after_following(self, junction: Junction, lane: Lane) -> Trip {
+  Trip { ..self, lane: lane - winding(junction, @spot()), along: @along + 1 }
 }
 
 // The marking that a move would break, if the move is possible at all.

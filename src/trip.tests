@@ -1,5 +1,5 @@
 import ./examples
-import ./samples { crossroads, lane_drop, trip_after }
+import ./samples { crossroads, double_spiral, lane_drop, trip_after }
 
 fn place_after(letters: Str) -> Place { trip_after(crossroads(), letters).place() }
 
@@ -68,4 +68,23 @@ test "the count of exits goes up at each one that's passed, and starts again wit
       trip = trip.after(junction, :ahead) else panic("the inner lane goes all the way around")
     }
   }
+}
+
+fn place_on_spiral(letters: Str, move: Move) -> Place? {
+  trip_after(double_spiral(), letters).after(double_spiral(), move)?.place()
+}
+
+// West's exit is at spot 17, its middle at 18 and its entry at 19.
+test place_on_spiral {
+  "iiaa a aaaa", :ahead    => :ring(18, 0)
+  "iiia a aaaa", :ahead    => :ring(18, 1)
+  "iaaa a aaaa", :ahead    => :away(9, 1, 1)
+  "iaaa a aaaa", :inward   => :ring(18, 0)
+  "iiaa a aaaa", :inward   => :ring(18, 1)
+  "iiia a aaaa", :outward  => :ring(18, 0)
+  "aaaa a aaaa", :inward   => none
+  "iiaa a aaaa", :outward  => none
+  "iiia a aaaa", :inward   => none
+  "iiia a aaaa a", :ahead  => :ring(19, 1)
+  "iiia a aaaa a", :inward => :ring(19, 2)
 }
