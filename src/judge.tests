@@ -1,6 +1,6 @@
 // On the crossroads, South's exit is at spot 11 and its entry at 13. North, where entering traffic
 // goes first, has its exit at 23, its middle at 0 and its entry at 1.
-import ./samples { crossroads, described, lane_drop, trip_after }
+import ./samples { crossroads, described, double_spiral, lane_drop, trip_after }
 import ./trip { Trip }
 
 fn at(spot: Int, lane: Int) -> Sighting { Sighting { place: :ring(spot, lane) } }
@@ -103,4 +103,42 @@ test "a stop line needs a turn of waiting, even with nothing coming" {
 test "one move can break a marking and a priority" {
   expect verdict("aa", :inward, nearing(6, 1, 3))
     == [:marking(:solid_line), :gave_no_way(:lane_traffic)]
+}
+
+// On the double spiral, West's exit is at spot 17, its middle at 18 and its entry at 19.
+fn cars_given_way_to(trip: Trip, move: Move) -> List<(Int, Int)> {
+  var places = List<(Int, Int)>()
+  for spot in 0..24 {
+    // Two places in the middle of West's mouth are hatched.
+    for lane in 0..if spot == 18 { 2 } else { 4 } {
+      found = faults(double_spiral(), Car { trip }, [at(spot, lane)], move)
+      if not found.is_empty() { places.push((spot, lane)) }
+    }
+  }
+
+  places
+}
+
+test "following a spiral gives way to nobody, even a car that does so beside her" {
+  at_exit = trip_after(double_spiral(), each("iiaa a aaaa", "iiia a aaaa"))
+  expect cars_given_way_to(at_exit, :ahead) == []
+}
+
+test "joining gives way to the cars that a spiral is about to bring into her path" {
+  at_line = Trip { ..Trip.start(9, 0), along: -1 }
+  expect cars_given_way_to(at_line, :ahead) == [(17, 2), (18, 0), (19, 0)]
+  expect cars_given_way_to(Trip { ..at_line, lane: 1 }, :ahead)
+    == [(17, 2), (17, 3), (18, 0), (18, 1), (19, 0), (19, 1)]
+}
+
+test "changing lanes gives way along the lane that she moves into, through the spiral" {
+  at_exit = trip_after(double_spiral(), "iiaa a aaaa")
+  expect cars_given_way_to(at_exit, :inward) == [(16, 3), (17, 3), (18, 1)]
+
+  at_middle = trip_after(double_spiral(), "iiaa a aaaa a")
+  expect cars_given_way_to(at_middle, :inward) == [(17, 3), (18, 1), (19, 1)]
+
+  // Nothing leads into a new lane.
+  beside_hatching = trip_after(double_spiral(), "iiia a aaaa a")
+  expect cars_given_way_to(beside_hatching, :inward) == [(19, 2)]
 }

@@ -168,10 +168,10 @@ fn check_giving_way(sketch: Sketch, junction: Junction) -> Set<Text> {
 }
 
 test "she has to give way to just the cars that the rules name, on one to four lanes" {
-  (keeps_left, lanes) = (each(true, false), each(1..5))
+  (keeps_left, lanes, may_spiral) = (each(true, false), each(1..5), each(false, true))
   var duties = Set<Text>()
   for seed in 0..16 {
-    (sketch, junction) = sketched(seed, keeps_left, lanes, false)
+    (sketch, junction) = sketched(seed, keeps_left, lanes, may_spiral)
     duties.add_all(check_giving_way(sketch, junction))
   }
 

@@ -4,7 +4,7 @@ part priority_proofs
 
 import ./car { Car, Sighting }
 import ./junction { Hour, Junction, Lane, max_lanes }
-import ./trip { Move, Place, Spot, Trip, lap_lengths }
+import ./trip { Move, Place, Spot, Trip, lap_lengths, winding }
 
 // The traffic that a driver has to give way to.
 pub type Duty =
@@ -27,7 +27,10 @@ pub fn duty_to(junction: Junction, from: Place, to: Place, other: Sighting) -> D
     }
     (:ring(spot, lane), :ring(next, new_lane)) if next != spot => {
       if entry_goes_first(junction, spot, new_lane, other) { return :entering_traffic }
-      if new_lane != lane and is_close_on_ring(junction, spot, lane, new_lane, other) {
+
+      // The lane that she's following, as it lies before any spiral.
+      followed = new_lane + winding(junction, spot)
+      if followed != lane and is_close_on_ring(junction, spot, lane, followed, other) {
         return :lane_traffic
       }
 
@@ -42,7 +45,8 @@ pub fn duty_to(junction: Junction, from: Place, to: Place, other: Sighting) -> D
   none
 }
 
-// Joining a lane crosses all those outside it. A car two lengths back is at this road's exit.
+// Joining a lane crosses all those outside it. A car two lengths back is at this road's exit, so a
+// spiral has yet to take it nearer the kerb.
 fn ring_goes_first(
   junction: Junction,
   hour: Hour,
@@ -53,8 +57,8 @@ fn ring_goes_first(
   if junction.gives_priority_to_entering(hour) { return false }
   :ring(other_spot, other_lane) = other.place else return false
   behind = lengths_behind(spot, other_spot)
-  other_lane <= lane
-    and (0 <= behind <= 1 or (behind == 2 and not takes_exit(junction, hour, other)))
+  if behind != 2 { return 0 <= behind <= 1 and other_lane <= lane }
+  other_lane - junction.spiral_lanes(hour) <= lane and not takes_exit(junction, hour, other)
 }
 
 // The ring gives way in the middle of the road's mouth, to cars that are about to join or cross it.
@@ -75,7 +79,7 @@ fn is_close_on_ring(
   junction: Junction,
   spot: Spot,
   lane: Lane,
-  new_lane: Lane,
+  new_lane: Int,
   other: Sighting,
 ) -> Bool {
   :ring(other_spot, other_lane) = other.place else return false
@@ -85,7 +89,15 @@ fn is_close_on_ring(
   turns_away = (behind > 0 or (behind == 0 and new_lane < lane))
     and other_spot % 2 == 1
     and takes_exit(junction, (other_spot + 1) / 2 % 12, other)
-  other_lane == new_lane and is_close(behind, other) and not turns_away
+
+  // Where the car's lane lies when it's level with her.
+  level_lane = match behind {
+    1 => other_lane - winding(junction, other_spot)
+    -1 => other_lane + winding(junction, spot)
+    else => other_lane
+  }
+
+  level_lane == new_lane and is_close(behind, other) and not turns_away
 }
 
 // Whether staying on the ring, from a lane that has to leave here, would cross the way out of a car

@@ -183,14 +183,23 @@ fn Sketch.outside(self, column: Int) -> List<Int> {
   List.filled_by(@lanes, each => each).filter(each => (column - each).sign() == @turn())
 }
 
+// The place one length back whose lane becomes this column.
+fn Sketch.feeding(self, half_hour: Int, column: Int) -> (Int, Int) {
+  behind = @onward(half_hour, -1)
+  (behind, column - @drift(behind))
+}
+
 fn Sketch.joining(self, clock: Int, half_hour: Int, column: Int) -> List<Glance> {
   if @road(clock).priority == "entering" { return [] }
-  exit = @onward(half_hour, -2)
-  (@outside(column) + [column]).flat_map(crossed => [
-    Glance { at: :circling(half_hour, crossed), duty: "ring_traffic" },
-    Glance { at: :circling(@onward(half_hour, -1), crossed), duty: "ring_traffic" },
-    Glance { at: :circling(exit, crossed), duty: "ring_traffic", unless_leaving_at: exit },
-  ])
+  middle = @onward(half_hour, -1)
+  (@outside(column) + [column]).flat_map(crossed => {
+    (exit, feeder) = @feeding(middle, crossed)
+    [
+      Glance { at: :circling(half_hour, crossed), duty: "ring_traffic" },
+      Glance { at: :circling(middle, crossed), duty: "ring_traffic" },
+      Glance { at: :circling(exit, feeder), duty: "ring_traffic", unless_leaving_at: exit },
+    ]
+  })
 }
 
 fn Sketch.passing_a_mouth(self, half_hour: Int, new_column: Int) -> List<Glance> {
@@ -209,17 +218,18 @@ fn Sketch.passing_a_mouth(self, half_hour: Int, new_column: Int) -> List<Glance>
 }
 
 fn Sketch.changing(self, half_hour: Int, column: Int, new_column: Int) -> List<Glance> {
-  if new_column == column { return [] }
-  behind = @onward(half_hour, -1)
+  (_, beside) = @feeding(@onward(half_hour, 1), new_column)
+  if beside == column { return [] }
+  (behind, feeder) = @feeding(half_hour, beside)
   var glances: List<Glance> = [
     Glance { at: :circling(@onward(half_hour, 1), new_column), duty: "lane_traffic" },
     Glance {
-      at: :circling(half_hour, new_column),
+      at: :circling(half_hour, beside),
       duty: "lane_traffic",
-      unless_leaving_at: if @outside(column).has(new_column) { half_hour } else { none },
+      unless_leaving_at: if @outside(column).has(beside) { half_hour } else { none },
     },
     Glance {
-      at: :circling(behind, new_column),
+      at: :circling(behind, feeder),
       duty: "lane_traffic",
       if_moving: true,
       unless_leaving_at: behind,
@@ -228,7 +238,7 @@ fn Sketch.changing(self, half_hour: Int, column: Int, new_column: Int) -> List<G
 
   if @leaving(half_hour, column) != "must" { return glances }
   for further in 0..@lanes {
-    if further != new_column and @leaving(half_hour, further) == "may" {
+    if further != beside and @leaving(half_hour, further) == "may" {
       glances.push(Glance { at: :circling(half_hour, further), duty: "leaving_traffic" })
     }
   }
