@@ -2,7 +2,7 @@ import codec
 import random
 import sha256
 import ./examples
-import ./samples { crossroads, described, invented, lane_drop, moves }
+import ./samples { crossroads, described, invented, invented_with, lane_drop, moves }
 
 const west = 9
 const east = 3
@@ -59,7 +59,7 @@ fn check_patient_student(junction: Junction, seed: Int) {
 }
 
 test "a patient student gets through busy traffic in every example" (seed: u32) {
-  check_patient_student(examples.all()[seed / 100 % 6], seed)
+  check_patient_student(examples.all()[seed / 100 % 8], seed)
 }
 
 test "a patient student gets through busy traffic in any junction" (seed: u32) {
@@ -67,7 +67,7 @@ test "a patient student gets through busy traffic in any junction" (seed: u32) {
 }
 
 test "wherever she stops on the ring to think, a signal then gets her a gap" (seed: u32) {
-  junction = if seed % 2 == 0 { invented(seed) } else { copy examples.all()[seed / 2 % 6] }
+  junction = if seed % 2 == 0 { invented(seed) } else { copy examples.all()[seed / 2 % 8] }
   entry = junction.entries()[0]
   var drive = Drive.new(junction, entry, junction.exits_from(entry)[0], :busy, seed)
   var rng = random.new(seed)
@@ -204,5 +204,12 @@ fn fingerprint(junctions: [Junction]) -> Text {
 // These were taken before there were spirals.
 test "a junction with no spiral keeps its moves, faults and seeded traffic" {
   expect fingerprint(examples.all()[..6]) == "89cb77c534bc69bc"
-  expect fingerprint(List.filled_by(40, seed => invented(u32(seed)))) == "ac832053f1415a9e"
+  expect fingerprint(List.filled_by(40, seed => invented_with(u32(seed), has_spiral: false)))
+    == "ac832053f1415a9e"
+}
+
+test "going around a spiral again is never marked, if she takes each new lane" {
+  corkscrew = examples.all()[7]
+  drive = driven(corkscrew, east, "iiaa a" + "aaaa ai".repeat(4 * 4))
+  expect drive.trip().lap() == 4 and drive.fault_count() == 0
 }

@@ -1,4 +1,4 @@
-// The invented junctions that come with the program, from the simplest to the hardest.
+// The invented junctions that come with the program. They get harder, and the last are spirals.
 import ./description
 import ./junction { Junction }
 
@@ -11,7 +11,7 @@ pub fn all() -> List<Junction> {
 }
 
 test "every example can be read, and both sides of the road are among them" {
-  expect all().size == 6 and all()[0].name == "Village Green"
+  expect all().size == 8 and all()[0].name == "Village Green"
   expect all().any(example => example.side is :left)
     and all().any(example => example.side is :right)
 }

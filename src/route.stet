@@ -140,17 +140,22 @@ pub fn way(junction: Junction, start: Trip, goal: Int) -> List<Trip> {
   trips
 }
 
+// Where keeping to its lane has the car when it has come as far as the goal. It's none if the car
+// is already past the goal, or the lane takes it off at an exit first.
+fn keeping_lane(junction: Junction, start: Trip, goal: Int) -> Trip? {
+  var trip = start
+  while trip.along < goal { trip = try step(junction, trip, :ahead) }
+  if trip.along == goal { trip } else { none }
+}
+
 // Whether the car's own lane leads to the goal, with no change of lane.
 pub fn lane_leads_to(junction: Junction, trip: Trip, goal: Int) -> Bool {
-  trips = way(junction, trip, goal)
-  not trips.is_empty() and trips.all(onward => onward.lane == trip.lane)
+  keeping_lane(junction, trip, goal)?.after_lawful(junction, :leave) is not none
 }
 
 // Whether the car's own lane takes it as far as the goal, and not off at an exit first.
-pub fn lane_lasts_until(junction: Junction, start: Trip, goal: Int) -> Bool {
-  var trip = start
-  while trip.along < goal { trip = step(junction, trip, :ahead) else return false }
-  true
+pub fn lane_lasts_until(junction: Junction, trip: Trip, goal: Int) -> Bool {
+  keeping_lane(junction, trip, goal) is not none
 }
 
 // The first lap on which the car can lawfully take an exit, or none if it never can.

@@ -92,15 +92,18 @@ pub fn every_way_out(junction: Junction, start: Trip, most_laps: Int) -> List<Tr
 }
 
 // Any junction that a description could give, with markings and priorities drawn from the seed.
-pub fn invented(seed: u32) -> Junction {
+pub fn invented(seed: u32) -> Junction { invented_with(seed, has_spiral: seed % 5 >= 3) }
+
+pub fn invented_with(seed: u32, has_spiral: Bool) -> Junction {
   var rng = random.new(seed)
   loop {
-    junction = description.parse(invented_description(edit rng)) catch _ { continue }
-    return junction
+    text = invented_description(edit rng, has_spiral)
+    junction = description.parse(text) catch _ { continue }
+    if text.contains("spiral") == has_spiral { return junction }
   }
 }
 
-fn invented_description(edit rng: random.Rng) -> Text {
+fn invented_description(edit rng: random.Rng, may_spiral: Bool) -> Text {
   lanes = 1 + rng.below(4)
   var hours: List<Int> = [1 + rng.below(2)]
   while hours[hours.size - 1] <= 8 { hours.push(hours[hours.size - 1] + 2 + rng.below(2)) }
@@ -111,7 +114,9 @@ fn invented_description(edit rng: random.Rng) -> Text {
   // The file is written for the left, where the kerb lane comes first.
   var text = "name Invented\ndrive left\nlanes {lanes}\n"
   for index, hour in hours {
-    must = if rng.chance(0.25) { min(exit_lanes[index], lanes - 1) } else { 0 }
+    most = min(exit_lanes[index], lanes - 1)
+    is_spiral = may_spiral and most > 0 and rng.chance(0.4)
+    must = if is_spiral { 1 + rng.below(most) } else if rng.chance(0.25) { most } else { 0 }
     exit = List.filled_by(lanes, lane => {
       if lane < must { "must" } else if lane < exit_lanes[index] { "may" } else { "no" }
     })
@@ -121,6 +126,7 @@ fn invented_description(edit rng: random.Rng) -> Text {
     })
 
     text.add("road {hour} Road {hour}\nexit {exit.join("|")}\n")
+    if is_spiral { text.add("spiral\n") }
     text.add("priority {["ring", "ring", "stop", "entering"][rng.below(4)]}\n")
     text.add(if arrows.is_empty() { "arrows none\n" } else { "arrows {arrows.join("|")}\n" })
     if arrows.size > 1 { text.add("solid {rng.below(6 - arrows.size)}\n") }

@@ -78,7 +78,7 @@ fn check_traffic(junction: Junction, seed: Int) {
 }
 
 test "in the examples, drivers keep the rules, never collide and all get through" (seed: u16) {
-  check_traffic(examples.all()[seed % 6], seed)
+  check_traffic(examples.all()[seed % 8], seed)
 }
 
 test "in any junction, drivers keep the rules, never collide and all get through" (seed: u32) {

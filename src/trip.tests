@@ -54,7 +54,7 @@ test "a lane that has to leave takes the car with it, and can't be moved into" {
 }
 
 test "the count of exits goes up at each one that's passed, and starts again with each lap" {
-  junction = examples.all()[each(0..6)]
+  junction = examples.all()[each(0..8)]
   for entry in junction.entries() {
     var trip = Trip.start(entry, junction.lanes - 1), passed = 0
     while trip.lap() < 3 {
@@ -65,7 +65,8 @@ test "the count of exits goes up at each one that's passed, and starts again wit
         expect junction.exit_number(entry, trip.hour()) == passed
       }
 
-      trip = trip.after(junction, :ahead) else panic("the inner lane goes all the way around")
+      // Past a spiral, she moves back toward the island.
+      trip = trip.after(junction, :inward) else trip.after(junction, :ahead) else panic("no road")
     }
   }
 }

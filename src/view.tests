@@ -314,3 +314,83 @@ test "a long list of markings doesn't cut the notice or a fault short on a small
   expect refused.contains("Exit 4 is out of reach on this lap.")
   expect refused.contains("There's no exit here.")
 }
+
+// These drive on empty roads, and are for exit 3 unless an e comes first.
+const at_dike_turbo = "vvvvvv tt \r"
+const at_corkscrew = "vvvvvvv tt \r"
+
+test "at Dike Turbo, the inner lane carries her to exit 3 with no notice and no change of lane" {
+  keys = "<" + "^".repeat(20) + "e"
+  for count in 0..keys.size {
+    expect not screen_after(at_dike_turbo + keys[..count]).contains("out of reach")
+  }
+
+  expect screen_after(at_dike_turbo + keys[..5]).contains("Left lane of the ring")
+  expect screen_after(at_dike_turbo + keys[..15]).contains("Here: exit 2, Noord.")
+  expect screen_after(at_dike_turbo + keys[..16]).contains("Right lane of the ring")
+  expect screen_after(at_dike_turbo + keys).contains("You reached your exit. No faults.")
+  expect screen_after(at_dike_turbo + keys + "r" + ">".repeat(15))
+    .contains("Turn 16: you drove past exit 2.")
+}
+
+test "swapping sides mirrors a spiral" {
+  expect screen_after("vvvvvv tt s \r >" + "^".repeat(15)).contains("Left lane of the ring")
+  expect screen_after("vvvvvv tt s \r >" + "^".repeat(20) + "e")
+    .contains("You reached your exit. No faults.")
+}
+
+test "at Dike Turbo, the outer lane takes her off early, and the review marks the spiral" {
+  expect not screen_after(at_dike_turbo + "^^^").contains("out of reach")
+  expect screen_after(at_dike_turbo + "^^^^").contains("Exit 3 is out of reach from this lane.")
+
+  carried_off = at_dike_turbo + "^".repeat(16)
+  expect screen_after(carried_off)
+    .contains("You left by exit 2 instead. That isn't a fault. No faults.")
+  frame = frame_after_replays([carried_off + "r"])
+  expect sidebar(frame).contains(
+    "Turn 4: you kept to your lane. This was the last chance to move left for exit 3 on lap 1."
+  )
+
+  // One move on the approach, 17 lengths of the ring, the exit, and the sidebar's own mark.
+  expect frame.text().count("●") == 20
+}
+
+const corkscrew_for_exit_4 = "vvvvvvv e tt \r"
+
+test "at Corkscrew, she reaches exit 4 by moving into the lane that opens after exit 1" {
+  at_first_exit = corkscrew_for_exit_4 + ">> ^^^^^^^"
+  expect screen_after(at_first_exit).contains("Right lane of the ring")
+  expect screen_after(at_first_exit + ">").contains("There's no lane on that side.")
+  expect screen_after(at_first_exit + "^").contains("Middle lane of the ring")
+  expect screen_after(at_first_exit + "^>").contains("Right lane of the ring")
+  expect screen_after(at_first_exit + "^>" + "^".repeat(17))
+    .contains("You reached your exit. No faults.")
+}
+
+test "at Corkscrew, the review traces a miss to her change of lane, and not to the spiral" {
+  keys = at_corkscrew + ">> ^^^^^^^^ < ^^^^^"
+  expect screen_after(keys).contains("You left by exit 2 instead. That isn't a fault. No faults.")
+
+  review = sidebar(frame_after_replays([keys + "r"]))
+  expect review.contains("Turn 16: you left by exit 2. This was the last chance to move right")
+  expect review.contains("It began on turn 11, when you moved out of a lane that led there.")
+}
+
+// Corkscrew, with more settings at the end.
+fn corkscrew_with(settings: Str) -> Junction {
+  roads = ["6 South", "9 West", "12 North", "3 East"].map(road => {
+    "road {road}\narrows 1 | 2 | 3 4\nexit must | may | no\nspiral\n"
+  })
+
+  described("name Corkscrew\ndrive left\nlanes 3\n{roads.join("")}{settings}")
+}
+
+const steering_off_exit_1 = "eee tt \r ^^^^^^^^^ >"
+
+test "steering out of a lane that has to leave crosses the line that lies before the spiral" {
+  lines = each("", "lines 8 to 9 solid", "lines 9 to 10 solid")
+  screen = screen_after(steering_off_exit_1, [corkscrew_with(lines)])
+  expect screen.contains("Take exit 2") and screen.contains("Left lane of the ring")
+  expect screen.contains("You steered across a solid line.") == lines.contains("8")
+  expect not screen.contains("You didn't")
+}
