@@ -3,7 +3,7 @@ import ./car { Car, Sighting, Signal }
 import ./judge
 import ./junction { Hour, Junction }
 import ./route
-import ./trip { Move, Place, Trip, along_at_exit }
+import ./trip { Move, Place, Trip, along_at_exit, winding }
 
 // A driver starts to move out for an exit, and to signal for it, this many lengths before it. The
 // exit before that one is always at least four lengths back.
@@ -69,8 +69,12 @@ fn Driver.useful_moves(self, junction: Junction) -> List<Move> {
   (exit, goal) = @aim(junction) else return []
   if trip.along == goal { return [:leave] }
 
-  is_too_far_in =
-    goal - trip.along <= lengths_to_move_out and trip.lane >= junction.exit_lanes(exit)
+  // Without a spiral, a driver may still change lanes to get past a car that's coming in. NOTES.md
+  // says why.
+  if junction.has_spiral() and route.lane_leads_to(junction, trip, goal) { return [:ahead] }
+
+  is_too_far_in = goal - trip.along <= lengths_to_move_out
+    and trip.lane - winding_before(junction, trip, goal) >= junction.exit_lanes(exit)
   moves: [Move; 3] = if is_too_far_in {
     [:outward, :ahead, :inward]
   } else {
@@ -80,6 +84,16 @@ fn Driver.useful_moves(self, junction: Junction) -> List<Move> {
   moves.filter(move => {
     trip.after_lawful(junction, move) is some(next) and route.can_reach(junction, next, goal)
   })
+}
+
+// How many lanes nearer the kerb the spirals take a car, on its way to the goal.
+fn winding_before(junction: Junction, trip: Trip, goal: Int) -> Int {
+  var lanes = 0
+  for along in max(trip.along, 0)..goal {
+    lanes += winding(junction, Trip { ..trip, along }.spot())
+  }
+
+  lanes
 }
 
 // The exit that the driver is making for, and how far along it is. One who has had to go around

@@ -1,4 +1,6 @@
-import ./samples { crossroads, every_way_out, invented, trip_after }
+import ./examples
+import ./scene { Scene }
+import ./samples { crossroads, described, every_way_out, invented, invented_with, trip_after }
 
 // From South, the student passes West's exit at spot 17, and its entry at 19.
 const waiting_at_west = Driver {
@@ -73,4 +75,82 @@ test "a driver signals after the exit before theirs" {
 
   // This driver is about to change lanes, but a signal here would say that they're leaving.
   expect from_south("iaaa a aaaa aaaaaa", 3).signal(crossroads()) is :off
+}
+
+test "a driver in a spiral's inner lane stays in it, and signals only to leave" {
+  corkscrew = examples.all()[7]
+  var driver = Driver { car: Car { trip: trip_after(corkscrew, "iiaa a") }, exit: 3 }
+  while not driver.car.trip.has_left() {
+    along = driver.car.trip.along
+    expect driver.signal(corkscrew) == if along >= 13 { :outward } else { :off }
+    (move, _) = driver.decide(corkscrew, [], Sighting { place: :approach(6, 0, 5) })
+    expect move == if along == 16 { :leave } else { :ahead }
+    driver.car.trip = driver.car.trip.after(corkscrew, move) else panic("there's no road there")
+  }
+}
+
+test "a driver on a spiral waits for a car that's coming in, and doesn't swerve around it" {
+  junction = described("""
+    name Swerve
+    drive left
+    lanes 2
+    road 6 South
+      arrows 1 | 2
+    road 9 West
+      priority entering
+      exit must | no
+      spiral
+    road 12 North
+    """)
+
+  driver = Driver { car: Car { trip: trip_after(junction, "iaaa a aaaa a") }, exit: 0 }
+  expect driver.decide(junction, [], Sighting { place: :approach(9, 0, 1) }) == (:wait, :gave_way)
+}
+
+test "a driver doesn't move out toward a spiral's exit on the way to a later one" {
+  junction = described("""
+    name Wrong way
+    drive left
+    lanes 3
+    road 6 South
+      arrows 1 | 2 | 2
+    road 10 West
+      exit must | must | no
+      spiral
+    road 12 North
+    """)
+
+  driver = Driver { car: Car { trip: trip_after(junction, "iaaa a aaaa") }, exit: 0 }
+  expect driver.decide(junction, [], Sighting { place: :approach(6, 0, 5) }) == (:ahead, none)
+}
+
+// The lengths that a car has to go ahead before it can lawfully leave by the exit, on its first
+// lap.
+fn lengths_by_lane(junction: Junction, take trip: Trip, exit: Hour) -> Int? {
+  start = trip.along
+  while trip.lap() == 0 and not trip.has_left() {
+    if trip.after_lawful(junction, :leave)?.hour() == exit { return trip.along - start }
+    trip = trip.after(junction, :ahead) else panic("a car can always go ahead")
+  }
+
+  none
+}
+
+test "with a spiral, a driver whose lane leads to their exit keeps to it in any traffic" (
+  seed: u32,
+) {
+  junction = invented_with(seed, has_spiral: true)
+  var scene = Scene.new(junction, junction.entries()[0], :busy, seed)
+  for _ in 0..40 {
+    sightings = scene.sightings()
+    for index, driver in scene.drivers {
+      lengths = lengths_by_lane(junction, driver.car.trip, driver.exit) else continue
+      others = sightings[..index] + sightings[index + 1..]
+      expect driver.decide(junction, others, scene.student.seen()).0 is :wait | :ahead | :leave
+      is_leaving = lengths <= 3 and driver.car.trip.is_on_ring()
+      expect driver.car.signal == if is_leaving { :outward } else { :off }
+    }
+
+    scene = scene.after(junction, :wait) else panic("she can always wait")
+  }
 }

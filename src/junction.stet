@@ -79,6 +79,8 @@ pub fn Junction.spiral_lanes(self, hour: Hour) -> LaneCount {
   if @roads[hour] is some(road) and road.is_spiral { road.exit_only_lanes } else { 0 }
 }
 
+pub fn Junction.has_spiral(self) -> Bool { @roads.any(road => road?.is_spiral == true) }
+
 pub fn Junction.gives_priority_to_entering(self, hour: Hour) -> Bool {
   @roads[hour] is some(road) and road.priority is :entering and not road.arrows.is_empty()
 }
