@@ -35,12 +35,13 @@ pub fn show(drive: Drive, refused: Move?) {
         last_turn(drive)
       }
 
-      // A column that's too full shortens any of its paragraphs, so these get only the room that's
-      // left.
-      ui.column(height: :fill, children: () => {
-        for line in words.markings(drive.junction, drive.trip()) { ui.text(line) }
-        layout.gap()
-        if refused is none { responses(drive) }
+      layout.in_room_left(() => {
+        if words.where_lane_leads(drive.junction, drive.trip()) is some(text) { ui.text(text) }
+        layout.in_room_left(() => {
+          for line in words.markings(drive.junction, drive.trip()) { ui.text(line) }
+          layout.gap()
+          if refused is none { responses(drive) }
+        })
       })
     })
   })

@@ -19,6 +19,10 @@ pub fn screen(keys: [(Str, Str)], children: fn()) {
 
 pub fn sidebar(children: fn()) { ui.column(width: :fixed(sidebar_width), () => children()) }
 
+// A column that's too full shortens any of its paragraphs. These get only the room that's left, so
+// they never shorten what's above them.
+pub fn in_room_left(children: fn()) { ui.column(height: :fill, children: () => children()) }
+
 pub fn key_line(name: Str, text: Str) { ui.styled_text(key_runs(name, text)) }
 
 pub fn gap() { ui.label("") }

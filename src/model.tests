@@ -90,6 +90,34 @@ test "on empty roads, every move is possible and marked just as the description 
   for twins in everywhere(sketch, junction, 48) { check_markings(sketch, junction, twins) }
 }
 
+// Drives straight on to the end of the lap, and tries leaving all along the way.
+fn where_lane_leads(sketch: Sketch, start: Learner) -> Text {
+  var learner = start, numbers = List<Int>(), warning = ""
+  while learner.driven / 24 == start.driven / 24 and learner.position is not :gone(_) {
+    number = sketch.exits_in(learner.from, learner.driven % 24 + 1)
+    if sketch.drive(learner, :exit) is some(left) and left.broken is none { numbers.push(number) }
+    learner = sketch.drive(learner, :straight)?.learner else panic("she can always go straight")
+    if learner.position is :gone(_) { warning = " It has to leave at exit {number}." }
+  }
+
+  exits = match numbers[..] {
+    [] => "no exit"
+    [only] => "exit {only}"
+    [.., last] => "exits {numbers[..numbers.size - 1].map(each => "{each}").join(", ")} and {last}"
+  }
+
+  "On this lap your lane leads to {exits}.{warning}"
+}
+
+test "keeping to her lane takes her exactly where she's told that it leads" (seed: u32) {
+  (sketch, junction) = sketched(seed, seed % 2 == 0, 4 - seed / 2 % 4, each(false, true))
+  for twins in everywhere(sketch, junction, 48) {
+    is_told = twins.learner.position is :circling(_, _) and sketch.lanes > 1
+    expect words.where_lane_leads(junction, twins.trip)
+      == if is_told { where_lane_leads(sketch, twins.learner) } else { none }
+  }
+}
+
 // What she should be told on the ring: the signs at her place, and the lines beside her.
 fn signs_on_ring(sketch: Sketch, learner: Learner, half_hour: Int, column: Int) -> List<Text> {
   var signs = List<Text>()

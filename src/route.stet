@@ -158,6 +158,21 @@ pub fn lane_lasts_until(junction: Junction, trip: Trip, goal: Int) -> Bool {
   keeping_lane(junction, trip, goal) is not none
 }
 
+// The exits that the car could take on this lap by only going ahead and then leaving, in order.
+pub fn lane_exits(junction: Junction, trip: Trip) -> List<Hour> {
+  junction.exits_from(trip.entry).filter(exit => {
+    lane_leads_to(junction, trip, along_at_exit(trip.entry, exit, trip.lap()))
+  })
+}
+
+// The exit at which the car's lane has to leave, if that's on this lap.
+pub fn lane_end(junction: Junction, trip: Trip) -> Hour? {
+  junction.exits_from(trip.entry).first_where(exit => {
+    keeping_lane(junction, trip, along_at_exit(trip.entry, exit, trip.lap())) is some(there)
+      and there.must_leave(junction)
+  })
+}
+
 // The first lap on which the car can lawfully take an exit, or none if it never can.
 pub fn earliest_lap(junction: Junction, trip: Trip, exit: Hour) -> Int? {
   claim if result is some(lap) {

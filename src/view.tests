@@ -234,6 +234,8 @@ fn check_sidebar(screen: Str, drive: Drive, refused: Move?) {
     expect not news.contains("…")
   }
 
+  if words.where_lane_leads(drive.junction, trip) is some(text) { expect screen.contains(text) }
+
   if refused is some(move) {
     expect screen.contains(words.refusal(trip, move))
   } else if drive.turns.last() is some(turn) {
@@ -393,4 +395,41 @@ test "steering out of a lane that has to leave crosses the line that lies before
   expect screen.contains("Take exit 2") and screen.contains("Left lane of the ring")
   expect screen.contains("You steered across a solid line.") == lines.contains("8")
   expect not screen.contains("You didn't")
+}
+
+// The sidebar's sentences on where her lane leads, from the list of exits on.
+fn lane_leads_to(keys: Str) -> Text {
+  (_, some(rest)) = screen_after(keys).cut_text("On this lap your lane leads to ") else return ""
+  sentences = rest.split('.').list()
+  if sentences[1].starts_with(" It has") { sentences[..2].join(".") } else { sentences[0] }
+}
+
+test lane_leads_to {
+  at_dike_turbo + "<^^^"                  => ""
+  at_dike_turbo + "<^^^^"                 => "exits 2, 3 and 4. It has to leave at exit 4"
+  at_dike_turbo + "<" + "^".repeat(14)    => "exits 2, 3 and 4. It has to leave at exit 4"
+  at_dike_turbo + "<" + "^".repeat(15)    => "exits 3 and 4. It has to leave at exit 4"
+  at_dike_turbo + "^^^^^"                 => "exits 1 and 2. It has to leave at exit 2"
+  at_corkscrew + ">> ^^^^^^^"             => "exit 3. It has to leave at exit 3"
+  corkscrew_for_exit_4 + ">> ^^^^^^^"     => "exit 3. It has to leave at exit 3"
+  corkscrew_for_exit_4 + ">> ^^^^^^^ ^>"  => "exits 3 and 4. It has to leave at exit 4"
+  "vvvvvvv" + steering_off_exit_1         => "exit 2. It has to leave at exit 2"
+  at_mill_cross + "^".repeat(5)           => "exits 1 and 2"
+  at_mill_cross + "^".repeat(5 + 11)      => "no exit"
+  at_mill_cross + "^".repeat(5 + 11 + 13) => "exits 1, 2, 3 and 4"
+}
+
+test "a ring with one lane doesn't say where it leads" {
+  expect lane_leads_to("tt \r" + "^".repeat(each(0..30))) == ""
+}
+
+test "the markings begin with where her lane leads" {
+  expect screen_after(at_dike_turbo + "<" + "^".repeat(14)).contains(
+    "Signal off On this lap your lane leads to exits 2, 3 and 4. It has to leave at exit 4. Here:"
+  )
+}
+
+test "on a crowded sidebar, the other markings are cut short before where her lane leads" {
+  set_time_limit(120s)
+  check_random_drive(Junction { ..wordy(), side: :left }, u32(each(0..20)), 60)
 }

@@ -3,6 +3,7 @@ import ./car { Signal }
 import ./driver { Response }
 import ./judge { Fault }
 import ./junction { Hour, Junction, Lane }
+import ./route
 import ./trip { Move, Trip }
 
 // Names an exit as a driver from `entry` counts it, as in "exit 3, Weir Road".
@@ -11,7 +12,11 @@ pub fn exit_name(junction: Junction, entry: Hour, exit: Hour) -> Text {
 }
 
 pub fn short_exit_name(junction: Junction, entry: Hour, exit: Hour) -> Text {
-  "exit {junction.exit_number(entry, exit) else panic("this road leads out")}"
+  "exit {number_of(junction, entry, exit)}"
+}
+
+fn number_of(junction: Junction, entry: Hour, exit: Hour) -> Int {
+  junction.exit_number(entry, exit) else panic("this road leads out")
 }
 
 pub fn capitalized(text: Str) -> Text { text[..1].upper_ascii() + text[1..] }
@@ -82,6 +87,15 @@ pub fn markings(junction: Junction, trip: Trip) -> List<Text> {
   lines
 }
 
+// It's only said on the ring, where that has more than one lane.
+pub fn where_lane_leads(junction: Junction, trip: Trip) -> Text? {
+  if not trip.is_on_ring() or junction.lanes < 2 { return none }
+  numbers = route.lane_exits(junction, trip).map(exit => number_of(junction, trip.entry, exit))
+  leads = "On this lap your lane leads to {exit_numbers(numbers)}."
+  end = route.lane_end(junction, trip) else return leads
+  "{leads} It has to leave at {short_exit_name(junction, trip.entry, end)}."
+}
+
 fn leaving(junction: Junction, trip: Trip) -> Str {
   if trip.must_leave(junction) { return "Your lane has to leave." }
   match trip.breach(junction, :leave) {
@@ -93,6 +107,7 @@ fn leaving(junction: Junction, trip: Trip) -> Str {
 
 fn exit_numbers(numbers: [Int]) -> Text {
   names = numbers.map(number => "{number}")
+  if names.is_empty() { return "no exit" }
   if names.size == 1 { return "exit {names[0]}" }
   "exits {names[..names.size - 1].join(", ")} and {names[names.size - 1]}"
 }
