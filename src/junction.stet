@@ -79,6 +79,13 @@ pub fn Junction.spiral_lanes(self, hour: Hour) -> LaneCount {
   if @roads[hour] is some(road) and road.is_spiral { road.exit_only_lanes } else { 0 }
 }
 
+// Whether this place in the middle of a road's mouth has no lane. That's where a lane has just had
+// to leave, or on a spiral, by the island.
+pub fn Junction.is_hatched(self, hour: Hour, lane: Lane) -> Bool {
+  road = @roads[hour] else return false
+  if road.is_spiral { lane >= @lanes - road.exit_only_lanes } else { lane < road.exit_only_lanes }
+}
+
 pub fn Junction.has_spiral(self) -> Bool { @roads.any(road => road?.is_spiral == true) }
 
 pub fn Junction.gives_priority_to_entering(self, hour: Hour) -> Bool {

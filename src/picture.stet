@@ -3,7 +3,7 @@
 import extra/tui { Color, Frame, Style }
 import ./junction { Hour, Road, hour_after }
 import ./plan { Plan, Point, nearest, road_lengths }
-import ./trip { Place, lap_lengths }
+import ./trip { Place, lap_lengths, winding }
 
 const grass = Color.numbered(22)
 const tarmac = Color.numbered(236)
@@ -81,16 +81,28 @@ pub fn Picture.mark(self, edit frame: Frame, place: Place, text: Str, style: Sty
 
 fn Picture.trace_ring(edit self) {
   junction = @plan.junction
+
+  // Short dashes do for circles, but the eye needs long ones to follow a spiral.
+  gap = if junction.has_spiral() { 4 } else { 9 }
   for step in 0..lap_lengths * dots_per_length {
     spot = F64(step) / F64(dots_per_length)
-    @dot(@plan.on_ring(spot, F64(junction.lanes)), :kerb)
     if not @plan.is_on_a_road(@plan.on_ring(spot, 0.0)) { @dot(@plan.on_ring(spot, 0.0), :kerb) }
-    for lane in 0..junction.lanes - 1 {
-      point = @plan.on_ring(spot, F64(lane + 1))
-      if junction.solid[step / dots_per_length / 2][lane] {
-        @dot(point, :solid)
-      } else if 9 <= step % dots_per_length < 15 {
-        @dot(point, :broken)
+
+    (start, into) = (step / dots_per_length, step % dots_per_length)
+    share = F64(into) / F64(dots_per_length)
+
+    // The lines and the island wind outward for a length. In the next, the island draws back, and
+    // the new lanes open beside it.
+    wound = share * F64(winding(junction, start))
+    opening = winding(junction, (start - 1).floor_mod(lap_lengths))
+    @dot(@plan.on_ring(spot, F64(junction.lanes) - wound - (1.0 - share) * F64(opening)), :kerb)
+    for lane in 0..junction.lanes - max(opening, 1) {
+      depth = F64(lane + 1) - wound
+      if depth < 0.0 { continue }
+      if junction.solid[start / 2][lane] {
+        @dot(@plan.on_ring(spot, depth), :solid)
+      } else if gap <= into < dots_per_length - gap {
+        @dot(@plan.on_ring(spot, depth), :broken)
       }
     }
   }
@@ -119,7 +131,8 @@ fn Picture.trace_road(edit self, hour: Hour, road: Road) {
 
   // Whoever has to give way has a line across their path.
   is_on_ring = road.priority is :entering
-  for step in 0..8 * (if is_on_ring { @plan.junction.lanes } else { entry_lanes }) {
+  ring_lanes = @plan.junction.lanes - @plan.junction.spiral_lanes(hour)
+  for step in 0..8 * (if is_on_ring { ring_lanes } else { entry_lanes }) {
     across = F64(step) / 8.0
     match road.priority {
       :ring => if step % 4 < 2 { @dot(@plan.on_road(hour, 0.0, across), :give_way) }
@@ -155,7 +168,7 @@ fn Picture.draw_ground(self, edit frame: Frame, column: Int, row: Int) {
   }
 }
 
-// A dot for each length, an arrow where a lane may leave, and hatching where one has ended.
+// A dot for each length, an arrow where a lane may leave, and hatching where there's no lane.
 fn Picture.draw_ring_arrows(self, edit frame: Frame) {
   for spot in 0..lap_lengths {
     for lane in 0..@plan.junction.lanes {
@@ -169,7 +182,12 @@ fn Picture.draw_ring_arrows(self, edit frame: Frame) {
       must_leave = lane < road.exit_only_lanes
       style = Style { color: if must_leave { amber } else { paint } }
       @mark(edit frame, :ring(2 * hour_after(hour, -1) + 1, lane), @plan.arrow_to_exit(hour), style)
-      if must_leave { @mark(edit frame, :ring(2 * hour, lane), "╳╳", style) }
+    }
+
+    for lane in 0..@plan.junction.lanes {
+      if @plan.junction.is_hatched(hour, lane) {
+        @mark(edit frame, :ring(2 * hour, lane), "╳╳", Style { color: amber })
+      }
     }
   }
 }

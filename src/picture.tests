@@ -1,5 +1,6 @@
+import ./examples
 import ./junction { Junction }
-import ./samples { crossroads, described, invented, lane_drop }
+import ./samples { crossroads, described, double_spiral, invented, lane_drop }
 
 fn drawn(junction: Junction, size: (Int, Int), focus: Place) -> Text {
   var frame = Frame.new(size)
@@ -31,4 +32,56 @@ test "a lane that's for all six exits has all six arrows" {
   roads = [2, 4, 6, 8, 10, 12].map(hour => "road {hour} Road\n").join("")
   text = drawn(described("name Six\ndrive left\nlanes 1\n{roads}"), (80, 34), :ring(5, 0))
   for arrow in ["↙1", "↖2", "↑3", "↗4", "↘5", "↓6"] { expect text.contains(arrow) }
+}
+
+// What's drawn in the cell at each of these points of the ring, given as a spot and a depth.
+fn drawn_at(junction: Junction, points: [(F64, F64)]) -> Text {
+  var frame = Frame.new((90, 45))
+  var picture = Picture.new(Plan.new(junction, 6), frame, [])
+  picture.draw_junction(edit frame, 6)
+  rows = frame.text().lines().map(line => line.pad_end(90).char_list())
+  points
+    .map(((spot, depth)) => {
+      (column, row) = picture.plan.on_ring(spot, depth).cell()
+      "{rows[picture.origin.1 + row][picture.origin.0 + column]}"
+    })
+    .join("")
+}
+
+test "a spiral is hatched by the island, and a lane that just ends is hatched by the kerb" {
+  expect drawn_at(double_spiral(), [(18.0, 0.5), (18.0, 1.5), (18.0, 2.5), (18.0, 3.5)]) == "··╳╳"
+  expect drawn_at(double_spiral(), [(19.0, 0.5), (19.0, 1.5), (19.0, 2.5), (19.0, 3.5)]) == "····"
+  expect drawn_at(lane_drop(), [(0.0, 0.5), (0.0, 1.5)]) == "╳·"
+}
+
+// The top of an example, as it's drawn on an 80 by 24 screen.
+fn top_of(example: Int) -> Text {
+  rows = drawn(examples.all()[example], (46, 23), :ring(6, 1)).lines()[..9]
+  rows.map(row => "|{row.trim_end()}").join("\n")
+}
+
+test "the lines wind outward and a new lane opens, whether they're solid or broken" {
+  expect top_of(6) == """
+    |               ⡇   ⡆   ⡇   ⡆   ⡇
+    |               ⡇   ⡆   ⡇   ⡆   ⡇2 Zuid
+    |               ⡇⠠⠄⠠⠆⠠⠄⠠⢇⡀  ⠆   ⡇
+    |             ⢀⡠⠇  ·   · ⠙⣄↑    ⠧⣀
+    |           ⣠⠖⠉·   ⢀⣀⣠⠤⢤⢄ ⠈⢣⣀  · ⠈⠑⢦⡀
+    |         ⣠⠚·  ⢀⣠⠔⠋⠉· ⣰╳╳⢳↑ ⠈⠉⠓⢤⣀ · ⠘⢢⡀
+    |       ⢀⡜⠁  ⢀⡴⠋ ·  ⢀⣰⠃   ⢳⣀ ·  ⠈⠳⣄   ⠙⣄
+    |      ⢀⠎·  ⣰⠋ · ⣠⠴⠋⠁       ⠉⠳⢤·  ⠈⢳⡀· ⠈⠦⠤⠤⠤⠤⠤⠤
+    |3 Oost⡞   ⡴⠁· ⢀⡞⠁     2       ⠙⣆·  ⠱⡄    ⠆
+    """
+
+  expect top_of(7) == """
+    |      2 South  ⡇   ⠆   ⠧ ⠤ ⠦ ⠤ ⠦ ⠤ ⡇
+    |            ⢀⣠⠴⠃ ↑  ⡠⠎·    ·       ⡇
+    |         ⢀⡤⠚·      ⠞⠁   ⠤⠤⣄     ·  ⠣⣄
+    |       ⢀⠔⠁    ⠠⠔⠚⠉↑ ⢀⡜·   · ⠈⠙⠒⠄     ⠑⢄ 3 West
+    |     ⢀⠔⠁·  ⣠⠖⠁·   ⢀ ⠋ ⢀⢤⠤⢤⡀⣀  · ⠈⠑⢦⡀·  ⠑⢄
+    |⠤⠤⠤⠤⠤⠋   ⣠ ·  ⢀⣀⠐⠋⠉· ⣰╳╳⢳· ⠈⠉⠓⢠⣀ ·  ⢠⡀  ⠈⢣⡀
+    | ⠆   ·  ⡜⠁  ⢀⠐⠋ ·  ⢀⣰⠃   ⢳⣀ ·  ⠈⠓⢀   ⠙⠄·  ⢱⡀
+    |⠠⠆    ⢀⠄·  ⣰⠋ · ⣠⠴⠋⠁       ⠉⠳⢤·  ⠈⢳ ·  ⢆   ⠳⠤⠤
+    | ⠆ ·  ⡞   ⡴ · ⢀⡞⠁     2       ⠙⣆·  ⠰⡄  ⠘⡆→
+    """
 }
