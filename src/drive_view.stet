@@ -23,7 +23,7 @@ const keys_when_over = [("r", "review"), ("n", "drive again"), ("Esc", "junction
 
 pub fn show(drive: Drive, refused: Move?) {
   layout.screen(if drive.is_over() { keys_when_over[..] } else { keys[..] }, () => {
-    scene_view.show(drive, drive.scene, [])
+    scene_view.show(drive, drive.scene)
     layout.sidebar(() => {
       dashboard(drive)
       layout.gap()

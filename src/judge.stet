@@ -41,6 +41,19 @@ pub fn faults(junction: Junction, car: Car, others: [Sighting], move: Move) -> L
   found
 }
 
+// The cars that a move should have given way to.
+pub fn cars_wronged(
+  junction: Junction,
+  car: Car,
+  others: [Sighting],
+  move: Move,
+) -> List<Sighting> {
+  next = car.trip.after(junction, move) else return []
+  others.filter(other => {
+    priority.duty_to(junction, car.trip.place(), next.place(), other) is not none
+  })
+}
+
 // A car has stopped once it has waited for a turn at the line.
 fn has_to_stop(junction: Junction, car: Car) -> Bool {
   car.trip.is_at_line() and car.is_moving and junction.roads[car.trip.entry]?.priority == :stop

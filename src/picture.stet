@@ -72,7 +72,7 @@ pub fn Picture.draw_junction(edit self, edit frame: Frame, exit: Hour) {
   }
 }
 
-// Writes on the road at a place. Two columns are free there.
+// Writes on the road at a place. Three columns are free there.
 pub fn Picture.mark(self, edit frame: Frame, place: Place, text: Str, style: Style) {
   (column, row) = @plan.centre_of(place).cell()
   background = if style.background is :usual { tarmac } else { style.background }

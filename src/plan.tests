@@ -44,10 +44,11 @@ test "every place is on the road, and no car can hide another" (seed: u32, side:
     for place in every_place(sample) {
       expect plan.is_paved(plan.centre_of(place))
 
-      // A car is two columns wide.
+      // A car is two columns wide, or three if the review picks it out.
       (column, row) = plan.centre_of(place).cell()
-      expect not covered.has((column, row)) and not covered.has((column + 1, row))
-      covered.extend([(column, row), (column + 1, row)])
+      cells = [0, 1, 2].map(offset => (column + offset, row))
+      expect not cells.any(cell => covered.has(cell))
+      covered.extend(cells)
     }
   }
 }

@@ -1,5 +1,7 @@
 // Looks back over a drive: what's worth a second look, and a replay of each such thing.
+import ./car { Sighting }
 import ./drive { Drive }
+import ./judge
 import ./route
 import ./scene { Scene }
 import ./trip { Move, Trip }
@@ -183,6 +185,12 @@ pub fn Review.better_move(self) -> Move? {
 
   lap = try @drive.turns.get(@turn)?.lost_lap
   route.next_move(@drive.junction, @scene().student.trip, @drive.goal(lap))
+}
+
+// The cars that her move from the scene on the screen should have given way to.
+pub fn Review.cars_wronged(self) -> List<Sighting> {
+  turn = @drive.turns.get(@turn) else return []
+  judge.cars_wronged(@drive.junction, @scene().student, @scene().sightings(), turn.move)
 }
 
 // A topic's replay, left to run until it stops. The screen does the same, a turn to each beat.

@@ -20,7 +20,7 @@ const keys = [
 
 pub fn show(edit review: Review) {
   layout.screen(keys, () => {
-    scene_view.show(review.drive, review.scene(), review.open_way())
+    scene_view.show(review.drive, review.scene(), review.open_way(), review.cars_wronged())
     layout.sidebar(() => {
       drive = review.drive
       ui.text(
@@ -72,11 +72,12 @@ fn commentary(review: Review) {
 
   ui.text("Turn {review.turn + 1}: {deed(drive, review.turn)}", style: layout.heading)
   for fault in turn.faults { ui.text(words.fault(fault), style: layout.bad) }
+  if not review.cars_wronged().is_empty() { ui.text("! marks who had priority.") }
   if turn.lost_lap is some(lap) and review.better_move() is some(move) {
     ui.text(better_choice(drive, move, lap), style: layout.notice)
   }
 
-  if review.topic() is :miss(miss) { explain(review, miss) }
+  if review.topic() is :miss(miss) { layout.in_room_left(() => explain(review, miss)) }
 }
 
 fn deed(drive: Drive, index: Size) -> Text {

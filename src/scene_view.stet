@@ -26,15 +26,16 @@ const driver_style = Style {
   underline: true,
 }
 
+const picked_style = Style { ..driver_style, color: :numbered(231), background: :numbered(160) }
 const way_style = Style { color: :numbered(46), bold: true }
 const signal_style = Style { color: :numbered(16), background: :numbered(214), bold: true }
 
-// `way` is marked on the road, under the cars.
-pub fn show(drive: Drive, scene: Scene, way: [Trip]) {
-  ui.canvas((edit frame) => draw(edit frame, drive, scene, way))
+// `way` is marked on the road, under the cars. The cars in `picked` have a ! after them.
+pub fn show(drive: Drive, scene: Scene, way: [Trip] = [], picked: [Sighting] = []) {
+  ui.canvas((edit frame) => draw(edit frame, drive, scene, way, picked))
 }
 
-fn draw(edit frame: Frame, drive: Drive, scene: Scene, way: [Trip]) {
+fn draw(edit frame: Frame, drive: Drive, scene: Scene, way: [Trip], picked: [Sighting]) {
   plan = Plan.new(drive.junction, drive.trip().entry)
   student = scene.student.seen()
   var picture = Picture.new(plan, frame, cars_that_matter(drive.junction, scene) + [student.place])
@@ -42,7 +43,16 @@ fn draw(edit frame: Frame, drive: Drive, scene: Scene, way: [Trip]) {
   for trip in way { picture.mark(edit frame, trip.place(), "● ", way_style) }
   for seen in scene.sightings() {
     shape = if seen.is_moving { plan.heading(seen.place) } else { "■" }
-    draw_car(edit frame, picture, plan, seen, shape, driver_style)
+    is_picked = picked.has(seen)
+    if is_picked { picture.mark(edit frame, seen.place, "  !", picked_style) }
+    draw_car(
+      edit frame,
+      picture,
+      plan,
+      seen,
+      shape,
+      if is_picked { picked_style } else { driver_style },
+    )
   }
 
   draw_car(edit frame, picture, plan, student, plan.heading(student.place), student_style)

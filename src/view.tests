@@ -1,7 +1,9 @@
 import random
 import extra/tui
+import ./car { Sighting, Signal }
 import ./drive { Drive }
 import ./examples
+import ./judge
 import ./junction { Junction }
 import ./samples { described, invented }
 import ./trip { Move }
@@ -432,4 +434,91 @@ test "the markings begin with where her lane leads" {
 test "on a crowded sidebar, the other markings are cut short before where her lane leads" {
   set_time_limit(120s)
   check_random_drive(Junction { ..wordy(), side: :left }, u32(each(0..20)), 60)
+}
+
+// At Dike Turbo, she waits at the line in the right lane until the only car that could matter is
+// in the left lane at the exit for Zuid, with this signal.
+fn at_line_with_car(signal: Signal) -> App {
+  for seed in 0..1000 {
+    var app = App.new([examples.all()[6]], u32(seed))
+    app.setup.next_traffic()
+    app.start_drive()
+    for _ in 0..30 {
+      drive = app.drive else panic("she's driving")
+      if not drive.trip().is_at_line() {
+        app.play(:ahead)
+        continue
+      }
+
+      near = drive.scene.sightings().filter(seen => seen.place is :ring(11..=13, _))
+      if near == [Sighting { place: :ring(11, 1), signal }] { return app }
+      app.play(:wait)
+    }
+  }
+
+  panic("no such car came")
+}
+
+// The car in front of each ! in the picture.
+fn picked_out(frame: tui.Frame) -> List<Text> {
+  frame.text().lines().flat_map(line => {
+    cells = line.char_list().first_items(46).map(char => "{char}")
+    List
+      .filled_by(cells.size, at => at)
+      .filter(at => cells[at] == "!")
+      .map(at => cells[at - 2..at].join(""))
+  })
+}
+
+test "at Dike Turbo, she gives way to the inner lane, and the review picks out the car" {
+  var app = at_line_with_car(:off), session = ui.Session.new((80, 24))
+  session.send_keys(typed("^"))
+  driving = render(edit session, edit app)
+  expect sidebar(driving).contains("You didn't give way to a car on the ring.")
+  expect picked_out(driving) == []
+
+  session.send_keys(typed("r v >>>"))
+  review = render(edit session, edit app)
+  expect app.review?.cars_wronged() == [Sighting { place: :ring(11, 1) }]
+  expect (app.review?.scene().drivers.size else 0) > 1 and picked_out(review) == ["→ "]
+  expect sidebar(review)
+    .contains("You didn't give way to a car on the ring. ! marks who had priority.")
+
+  session.send_keys(typed(each("<", ">")))
+  expect not render(edit session, edit app).text().contains("!")
+}
+
+test "at Dike Turbo, she needn't give way to the inner lane if its car signals to leave" {
+  var app = at_line_with_car(:outward)
+  app.play(:ahead)
+  expect app.drive is some(drive) and drive.trip().is_on_ring() and drive.fault_count() == 0
+}
+
+test "on each turn, the review picks out just the cars that she's marked for" (seed: u32) {
+  set_time_limit(120s)
+  var app = App.new([invented(seed)], seed), rng = random.new(seed)
+  app.setup.next_traffic()
+  app.start_drive()
+  for _ in 0..40 {
+    app.play([Move.ahead, :outward, :inward, :inward][rng.below(4)])
+  }
+
+  app.play(:leave)
+  app.open_review()
+
+  drive = copy (app.drive else panic("she's driving"))
+  var session = ui.Session.new((80, 24))
+  session.send_keys(typed("<".repeat(41)))
+  for turn in drive.turns {
+    frame = render(edit session, edit app)
+    wronged = turn.before.sightings().filter(seen => {
+      judge.faults(drive.junction, turn.before.student, [seen], turn.move)
+        .any(fault => fault is :gave_no_way(_))
+    })
+
+    expect app.review?.cars_wronged() == wronged and picked_out(frame).size == wronged.size
+    expect wronged.is_empty() == not turn.faults.any(fault => fault is :gave_no_way(_))
+    for fault in turn.faults { expect sidebar(frame).contains(words.fault(fault)) }
+    session.send_keys(typed(">"))
+  }
 }
