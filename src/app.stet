@@ -7,6 +7,8 @@ import ./review { Review }
 import ./setup { Setup }
 import ./trip { Move }
 
+pub type HelpPage = picture | rules | spirals
+
 pub data App {
   setup: Setup,
   // The traffic of the next drive comes from this.
@@ -17,7 +19,8 @@ pub data App {
   review: Review? = none,
   // The last key's move, if it had no road to go to.
   refused: Move? = none,
-  is_showing_help: Bool = false,
+  // None while the help is closed.
+  help: HelpPage? = none,
 }
 
 pub fn App.new(take junctions: List<Junction>, seed: u32) -> App {

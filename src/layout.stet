@@ -14,6 +14,10 @@ pub const key = Style { color: :cyan, bold: true }
 // A picture and a sidebar, above a line that lists keys and what they do.
 pub fn screen(keys: [(Str, Str)], children: fn()) {
   ui.row(height: :fill, gap: 1, () => children())
+  key_list(keys)
+}
+
+pub fn key_list(keys: [(Str, Str)]) {
   ui.styled_text(keys.flat_map(((name, action)) => key_runs(name, "{action}  ")))
 }
 

@@ -19,6 +19,6 @@ pub fn show(edit app: App) {
   }
 
   if ui.is_pressed(:char('q')) { ui.quit() }
-  if ui.is_pressed(:char('?')) { app.is_showing_help = true }
-  if app.is_showing_help and help_view.show() { app.is_showing_help = false }
+  if ui.is_pressed(:char('?')) { app.help = :picture }
+  if app.help is some(page) { app.help = help_view.show(page) }
 }

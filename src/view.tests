@@ -212,9 +212,22 @@ test "no keys make the view panic, on a screen of any size" (
 }
 
 test "the help fits a small screen, and keys don't drive the car while it's open" {
-  help = frame_after_replays([at_mill_cross + "? ^^"]).text()
-  expect help.contains("Cars, moving and stopped") and help.contains("a fault.")
-  expect screen_after(at_mill_cross + "? ^^ ?") == screen_after(at_mill_cross)
+  (keys, first, last) = each(
+    ("", "Cars, moving and stopped", "given way to."),
+    (">", "Left and right are", "a fault."),
+    (">>", "On a spiral", "has to leave."),
+  )
+
+  help = frame_after_replays([at_mill_cross + "? ^^" + keys]).text()
+  expect help.contains(first) and help.contains(last) and help.contains("←→ page  Esc close")
+  expect not help.contains("…")
+  expect screen_after(at_mill_cross + "? ^^" + keys + "?") == screen_after(at_mill_cross)
+}
+
+test "the help's pages go around either way, and it opens on the first" {
+  for (keys, page) in [("?", 1), ("?><", 1), ("?>>>", 1), ("?<", 3), ("?>??", 1)] {
+    expect frame_after_replays([keys]).text().contains("(page {page} of 3)")
+  }
 }
 
 // The claims stop at the Drive, so this checks that the smallest screen says all that it holds.
