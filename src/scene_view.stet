@@ -27,6 +27,15 @@ const driver_style = Style {
 }
 
 const picked_style = Style { ..driver_style, color: :numbered(231), background: :numbered(160) }
+
+// Reversed, so that it stands out among the dots on a screen that has no colour.
+const pick_style = Style {
+  color: :numbered(160),
+  background: :numbered(231),
+  bold: true,
+  reverse: true,
+}
+
 const way_style = Style { color: :numbered(46), bold: true }
 const signal_style = Style { color: :numbered(16), background: :numbered(214), bold: true }
 
@@ -44,15 +53,9 @@ fn draw(edit frame: Frame, drive: Drive, scene: Scene, way: [Trip], picked: [Sig
   for seen in scene.sightings() {
     shape = if seen.is_moving { plan.heading(seen.place) } else { "■" }
     is_picked = picked.has(seen)
-    if is_picked { picture.mark(edit frame, seen.place, "  !", picked_style) }
-    draw_car(
-      edit frame,
-      picture,
-      plan,
-      seen,
-      shape,
-      if is_picked { picked_style } else { driver_style },
-    )
+    if is_picked { picture.mark(edit frame, seen.place, "  !", pick_style) }
+    style = if is_picked { picked_style } else { driver_style }
+    draw_car(edit frame, picture, plan, seen, shape, style)
   }
 
   draw_car(edit frame, picture, plan, student, plan.heading(student.place), student_style)

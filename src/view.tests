@@ -494,6 +494,7 @@ test "at Dike Turbo, she gives way to the inner lane, and the review picks out t
   review = render(edit session, edit app)
   expect app.review?.cars_wronged() == [Sighting { place: :ring(11, 1) }]
   expect (app.review?.scene().drivers.size else 0) > 1 and picked_out(review) == ["→ "]
+  expect review.runs().join([]).any(run => run.text == "!" and run.style.reverse)
   expect sidebar(review)
     .contains("You didn't give way to a car on the ring. ! marks who had priority.")
 
