@@ -11,6 +11,12 @@ spec fn Passage.is_lawful(self, junction: Junction) -> Bool {
     and any move: Move { @car.trip.after_lawful(junction, move) == @next }
 }
 
+// Whether the car goes ahead or leaves, and doesn't steer. On a spiral, that changes its lane's
+// number.
+spec fn Passage.keeps_lane(self, junction: Junction) -> Bool {
+  @car.trip.after(junction, :ahead) == @next or @car.trip.after(junction, :leave) == @next
+}
+
 // Whether the car signals to leave at an exit that it may take, and then stays on the ring.
 spec fn Passage.misleads(self, junction: Junction) -> Bool {
   trip = @car.trip
@@ -64,15 +70,15 @@ pub proof fn someone_gives_way(junction: Junction, outer: Passage, inner: Passag
   claim outer.gives_way_to(junction, inner.car.seen())
     or inner.gives_way_to(junction, outer.car.seen())
     or (outer.next.place() == inner.next.place()
-      and inner.next.lane != inner.car.trip.lane
+      and not inner.keeps_lane(junction)
       and outer.gives_way_to(junction, inner.done())
       and inner.gives_way_to(junction, outer.done()))
 }
 
 // Two cars that keep their lanes, as they join, go around or leave, never wait for each other.
 pub proof fn someone_goes_first(junction: Junction, one: Passage, other: Passage) {
-  require one.is_lawful(junction) and one.next.lane == one.car.trip.lane
-  require other.is_lawful(junction) and other.next.lane == other.car.trip.lane
+  require one.is_lawful(junction) and one.keeps_lane(junction)
+  require other.is_lawful(junction) and other.keeps_lane(junction)
 
   claim not (one.gives_way_to(junction, other.car.seen())
     and other.gives_way_to(junction, one.car.seen()))

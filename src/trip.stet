@@ -135,7 +135,7 @@ pub fn Trip.after(self, junction: Junction, move: Move) -> Trip? {
     :ahead if @has_left() => Trip { ..self, gone: @gone + 1 }
     :ahead if @must_leave(junction) => @after_leaving(junction)
     :ahead if @along < 0 => Trip { ..self, along: @along + 1 }
-    :ahead => @after_following(junction, @lane)
+    :ahead => Trip { ..self, lane: @lane - winding(junction, @spot()), along: @along + 1 }
     :outward => @after_changing(junction, try Lane.of(@lane - 1))
     :inward => @after_changing(junction, try Lane.of(@lane + 1))
     :leave => @after_leaving(junction)
@@ -157,11 +157,8 @@ fn Trip.after_changing(self, junction: Junction, lane: Lane) -> Trip? {
   }
 
   if lane >= junction.lanes or @lane_ends(junction, lane) { return none }
-  @after_following(junction, lane)
-}
 
-// One length further around the ring, wherever `lane` goes from here. It mustn't be one that ends.
-fn Trip.after_following(self, junction: Junction, lane: Lane) -> Trip {
+  // She ends up wherever that lane goes from here.
   Trip { ..self, lane: lane - winding(junction, @spot()), along: @along + 1 }
 }
 
