@@ -25,6 +25,13 @@ pub fn Driver.decide(
 ) -> (Move, Response?) {
   claim judge.faults(junction, @car, others + [student], result.0).is_empty()
 
+  // In a junction with a spiral, a driver whose lane leads to their exit doesn't change lanes.
+  claim if junction.has_spiral()
+      and @aim(junction) is some((_, goal))
+      and route.lane_leads_to(junction, @car.trip, goal) {
+    result.0 is :wait | :ahead | :leave
+  }
+
   options = @useful_moves(junction) + [Move.ahead]
   move = @first_safe(junction, options, others + [student])
   next = @car.trip.after(junction, move) else panic("a driver only considers possible moves")

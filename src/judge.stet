@@ -28,6 +28,12 @@ pub fn faults(junction: Junction, car: Car, others: [Sighting], move: Move) -> L
       true
     }
 
+  // The fault is for not giving way exactly when there's a car that she has to give way to.
+  claim result.any(fault => fault is :gave_no_way(_))
+    == (car.trip.after(junction, move) is some(next) and any other in others {
+      priority.duty_to(junction, car.trip.place(), next.place(), other) is not none
+    })
+
   var found = List<Fault>()
   next = car.trip.after(junction, move) else return found
   if car.trip.breach(junction, move) is some(breach) { found.push(:marking(breach)) }
@@ -48,6 +54,18 @@ pub fn cars_wronged(
   others: [Sighting],
   move: Move,
 ) -> List<Sighting> {
+  // They're just the cars that would each have had her marked, if it were the only one there.
+  claim every other: Sighting {
+    if faults(junction, car, [other], move) returns found {
+      result.has(other) == (others.has(other) and found.any(fault => fault is :gave_no_way(_)))
+    }
+  }
+
+  // There's one exactly when she's marked for not giving way.
+  claim if faults(junction, car, others, move) returns found {
+    result.is_empty() == not found.any(fault => fault is :gave_no_way(_))
+  }
+
   next = car.trip.after(junction, move) else return []
   others.filter(other => {
     priority.duty_to(junction, car.trip.place(), next.place(), other) is not none

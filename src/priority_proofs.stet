@@ -83,3 +83,11 @@ pub proof fn someone_goes_first(junction: Junction, one: Passage, other: Passage
   claim not (one.gives_way_to(junction, other.car.seen())
     and other.gives_way_to(junction, one.car.seen()))
 }
+
+// Two cars that carry on around side by side never meet, however their lanes wind.
+pub proof fn lanes_never_merge(junction: Junction, outer: Passage, inner: Passage) {
+  require outer.keeps_lane(junction) and outer.car.trip.is_on_ring() and outer.next.is_on_ring()
+  require inner.keeps_lane(junction) and inner.car.trip.is_on_ring() and inner.next.is_on_ring()
+
+  claim not paths_meet(outer, inner) and not outer.gives_way_to(junction, inner.car.seen())
+}

@@ -143,8 +143,16 @@ pub fn way(junction: Junction, start: Trip, goal: Int) -> List<Trip> {
 // Where keeping to its lane has the car when it has come as far as the goal. It's none if the car
 // is already past the goal, or the lane takes it off at an exit first.
 fn keeping_lane(junction: Junction, start: Trip, goal: Int) -> Trip? {
+  claim result == if start.along > goal { none } else { ahead_until(junction, start, goal) }
+
   var trip = start
-  while trip.along < goal { trip = try step(junction, trip, :ahead) }
+  while trip.along < goal {
+    invariant ahead_until(junction, trip, goal) == ahead_until(junction, start, goal)
+    invariant trip == start or start.along < trip.along <= goal
+
+    trip = try step(junction, trip, :ahead)
+  }
+
   if trip.along == goal { trip } else { none }
 }
 
@@ -160,6 +168,24 @@ pub fn lane_lasts_until(junction: Junction, trip: Trip, goal: Int) -> Bool {
 
 // The exits that the car could take on this lap by only going ahead and then leaving, in order.
 pub fn lane_exits(junction: Junction, trip: Trip) -> List<Hour> {
+  // Keeping to her lane takes her to each of them.
+  claim every exit in result {
+    ahead_until(junction, trip, along_at_exit(trip.entry, exit, trip.lap())) is some(there)
+      and there.after_lawful(junction, :leave) is some(left)
+      and left.hour() == exit
+      and left.lap() == trip.lap()
+  }
+
+  // It takes her to no other, however far she goes on this lap.
+  claim every along: Int {
+    if along >= trip.along
+        and ahead_until(junction, trip, along) is some(there)
+        and there.lap() == trip.lap()
+        and there.after_lawful(junction, :leave) is some(left) {
+      result.has(left.hour())
+    }
+  }
+
   junction.exits_from(trip.entry).filter(exit => {
     lane_leads_to(junction, trip, along_at_exit(trip.entry, exit, trip.lap()))
   })
@@ -167,6 +193,25 @@ pub fn lane_exits(junction: Junction, trip: Trip) -> List<Hour> {
 
 // The exit at which the car's lane has to leave, if that's on this lap.
 pub fn lane_end(junction: Junction, trip: Trip) -> Hour? {
+  // Going ahead does take her off there.
+  claim if result is some(exit) {
+    ahead_until(junction, trip, along_at_exit(trip.entry, exit, trip.lap())) is some(there)
+      and there.after(junction, :ahead) is some(left)
+      and left.has_left()
+      and left.hour() == exit
+      and left.lap() == trip.lap()
+  }
+
+  // It never takes her off on this lap without that warning.
+  claim every along: Int {
+    if result is none
+        and along >= trip.along
+        and ahead_until(junction, trip, along) is some(there)
+        and there.lap() == trip.lap() {
+      not there.must_leave(junction)
+    }
+  }
+
   junction.exits_from(trip.entry).first_where(exit => {
     keeping_lane(junction, trip, along_at_exit(trip.entry, exit, trip.lap())) is some(there)
       and there.must_leave(junction)

@@ -15,6 +15,19 @@ pub spec fn follow(junction: Junction, trip: Trip, moves: [Move]) -> Trip? {
   follow(junction, try trip.after_lawful(junction, moves[0]), moves[1..])
 }
 
+// Where going ahead, and nothing else, has the car when it has come as far as `along`. It's none if
+// that takes it off the ring first.
+pub spec fn ahead_until(junction: Junction, trip: Trip, along: Int) -> Trip? {
+  claim if result is some(there) {
+    there.entry == trip.entry and there.along == max(trip.along, along)
+  }
+
+  decreases max(along - trip.along, 0)
+
+  if trip.along >= along { return trip }
+  ahead_until(junction, try step(junction, trip, :ahead), along)
+}
+
 // She's never told that there's no way when some lawful moves would have taken her there.
 pub proof fn no_way_is_overlooked(junction: Junction, trip: Trip, moves: [Move]) {
   require not trip.has_left()

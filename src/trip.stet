@@ -142,6 +142,31 @@ pub fn Trip.after(self, junction: Junction, move: Move) -> Trip? {
   }
 }
 
+// Going ahead from a spiral's exit arrives in the middle of the road's mouth, nearer the kerb by
+// one for each lane that has to leave. Anywhere else, it's the same lane.
+pub proof fn going_ahead_follows_the_lane(junction: Junction, trip: Trip, next: Trip) {
+  require trip.after(junction, :ahead) == next and not next.has_left()
+
+  claim if trip.is_at_exit(junction)
+      and junction.roads[trip.hour()] is some(road)
+      and road.is_spiral {
+    next.place() == :ring(2 * trip.hour(), trip.lane - road.exit_only_lanes)
+  } else {
+    next.lane == trip.lane
+  }
+
+  claim next.along == trip.along + 1 and trip.breach(junction, :ahead) is none
+}
+
+// No move takes a car onto the island, or onto a place that the picture hatches.
+pub proof fn moves_stay_on_the_road(junction: Junction, trip: Trip, move: Move, next: Trip) {
+  require trip.after(junction, move) == next and move is not :wait
+  require trip.lane < junction.lanes and next.is_on_ring()
+
+  claim next.lane < junction.lanes
+  claim if next.spot() % 2 == 0 { not junction.is_hatched(next.hour(), next.lane) }
+}
+
 fn Trip.after_leaving(self, junction: Junction) -> Trip? {
   if not @is_at_exit(junction) { return none }
 
