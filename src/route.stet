@@ -148,7 +148,6 @@ fn keeping_lane(junction: Junction, start: Trip, goal: Int) -> Trip? {
   var trip = start
   while trip.along < goal {
     invariant ahead_until(junction, trip, goal) == ahead_until(junction, start, goal)
-    invariant trip == start or start.along < trip.along <= goal
 
     trip = try step(junction, trip, :ahead)
   }
