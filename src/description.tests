@@ -135,3 +135,12 @@ test "arrows are checked with the spiral counted" {
   expect complaint(top + turbo + south).starts_with("5: a lane here is for exit 2")
   expect complaint(top + turbo + "spiral\n" + south) == "accepted"
 }
+
+test "in Dike Turbo, a spiral with no lane that has to leave or with a value is refused at its line" {
+  zuid = "name Dike Turbo\ndrive right\nlanes 2\nroad 6 Zuid\narrows 2 3 4 | 1 2\nexit may | must\n"
+  oost = "road 3 Oost\narrows 2 3 | 1\n"
+  rest = "road 12 Noord\narrows 2 3 4 | 1 2\nexit may | must\nspiral\nroad 9 West\narrows 2 3 | 1\nlines 6 to 6 solid"
+  expect complaint("{zuid}spiral\n{oost}{rest}") == "accepted"
+  expect complaint("{zuid}spiral\n{oost}spiral\n{rest}").starts_with("10: a spiral needs")
+  expect complaint("{zuid}spiral yes\n{oost}{rest}") == "7: write `spiral` alone on its line"
+}
