@@ -90,4 +90,5 @@ pub proof fn lanes_never_merge(junction: Junction, outer: Passage, inner: Passag
   require inner.keeps_lane(junction) and inner.car.trip.is_on_ring() and inner.next.is_on_ring()
 
   claim not paths_meet(outer, inner) and not outer.gives_way_to(junction, inner.car.seen())
+  claim not inner.gives_way_to(junction, outer.car.seen())
 }
