@@ -46,5 +46,5 @@
 - A driver who signals to leave from an inner lane, and finds a car in the way, carries on around. She isn't marked for having trusted the signal.
 - On a move that didn't give way, the review picks out every car that she should have given way to, even without colour.
 - Trying again from the review forgets the later turns and their faults. The same moves then meet the same traffic.
-- The notice, her faults and why she didn't move come before the list of markings. On a small screen, it's the list and the remarks on other drivers that are cut short.
+- The notice, her faults and why she didn't move come before the list of markings. On a small screen, it's the list and the remarks on other drivers that are cut short, and where her lane leads is the last of those to go.
 - Swapping the side of the road mirrors the junction, for this run only. Nothing is saved.

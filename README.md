@@ -7,7 +7,7 @@ and its review replays the choice that caused it and lets you try again from the
 ## Running it
 Build it with `stet build`. It needs a UTF-8 terminal of at least 80 by 24, and larger is better.
 
-    tmp/main                                # choose among six invented junctions
+    tmp/main                                # choose among eight invented junctions
     tmp/main junctions/2-mill-cross.txt     # or load one or more descriptions
     tmp/main --seed 7                       # the same traffic each time
 
@@ -21,7 +21,11 @@ The first screen chooses the junction, the entry, the exit, the side of the road
 | a, d | Signal left or right. The same key cancels it |
 | e | Take the exit that you're at. From the outer lane, steering toward it does too |
 | r | Review. There ↑ ↓ choose a topic, ← → step, Space replays and t tries again |
-| ?, Esc, q | The legend and the rules, back, and quit |
+| ? | The legend, the rules and spirals. ← → turn its pages |
+| Esc, q | Back, and quit |
+
+On a ring of two or more lanes, the sidebar says which exits your lane leads to on this lap, and
+where it has to leave. In the review, a `!` follows each car that you should have given way to.
 
 ## Describing a junction
 Roads go on a clock face seen from above, and lanes are listed from the driver's left to right, with
@@ -52,13 +56,31 @@ Roads go on a clock face seen from above, and lanes are listed from the driver's
 | `solid` | How many lengths before the ring the approach's lines are solid | 0 |
 | `priority` | Who goes first: `ring`, `entering`, or `stop` for the ring with a stop line | `ring` |
 | `exit` | For each ring lane, whether it `must` leave here, `may`, or may not (`no`). `exit none` is a road that only leads in | Only the outer lane may |
+| `spiral` | Alone on its line. The lanes that carry on past this road's exit take the place of those that `must` leave | The lanes are circles |
 | `lines HOUR to HOUR` | The ring's lines, going the way that traffic does: `solid` or `broken`, once for all of them or once for each. The same hour twice is the whole ring | Broken |
 
 A mistake is reported with its line, and so is an arrow that the markings give no way to follow.
-Traffic lights, crossings, slip lanes that bypass the ring and spiral lanes can't be described.
+Traffic lights, crossings and slip lanes that bypass the ring can't be described.
+
+### Spirals
+On a spiral or turbo roundabout, the lanes wind outward, and the one that you choose carries you to
+your exit. Dike Turbo and Corkscrew are examples. Write `spiral` under a road where at least one lane
+must leave:
+
+    road 6 South
+      arrows  1 | 2 | 3 4
+      exit    must | may | no
+      spiral
+
+- If N lanes must leave, a car that goes ahead from the exit in any other lane arrives in the middle of the road's mouth, N lanes nearer the kerb. Here the middle lane becomes the left one, and the right lane becomes the middle one.
+- The N places by the island there are hatched. New lanes open from them one length later, level with the entry.
+- Following a spiral is keeping to your lane. It crosses no line, and needs no gap.
+- Steering at the exit takes you wherever the next lane on that side goes, across the line between the two.
+- `lines` lists the lanes as they lie before the spiral up to that road's hour, and as they lie after it from that hour on. So `lines 5 to 6` has the lines that wind, and `lines 6 to 7` has the one beside the new lane.
+- Giving way follows the lanes: a car counts if its lane is about to become one that you join, cross or move into.
 
 ## What's proved
-These hold for every junction, once it has been read.
+These hold for every junction, with or without spirals, once it has been read.
 
 **Counting exits**
 - An exit's number is the count of ways out from the entry up to it, and the ring meets each exit in that order.
@@ -68,10 +90,17 @@ These hold for every junction, once it has been read.
 - A drive counts the exit as in reach on this lap exactly when some list of moves that break no marking leaves by it on this lap. It counts it as out of reach from this lane exactly when none does, on any lap.
 - A move is blamed exactly when it loses the first lap on which she could still have taken her exit, whether that's this lap or a later one. Taking her exit is never blamed. If the exit was in reach at the start and no move is blamed, it's still in reach, or she has taken it.
 
+**Where a lane leads**
+- The exits that are listed for her lane are exactly those that she could take on this lap by only going ahead and then leaving, without breaking a marking. An exit is named as the one where it has to leave exactly when going ahead takes her off there on this lap. Putting those into the sidebar's sentences is only tested.
+- Going ahead from a spiral's exit, in a lane that carries on, arrives in the middle of the road's mouth, nearer the kerb by one for each lane that must leave. Anywhere else it keeps the same lane, and it never breaks a marking.
+- No move from one of the junction's lanes takes a car onto the island, or onto a place that counts as hatched.
+- Two cars that carry on around side by side never meet, and neither has to give way to the other.
+
 **The review**
 - It lists exactly the blamed moves and the faults, and opens on a blamed move if there is one.
 - Left to run, a replay stops just before the move that it's about. For a blamed move, there was a way at that moment and none after it.
 - The way that it marks breaks no marking, and leaves by her exit on the lap that was lost. The move that it offers isn't the one she made, breaks no marking, and takes her exit or keeps it in reach on that lap. Neither takes traffic into account, so she may have to wait for a gap.
+- The cars that a move should have given way to are exactly those that would each have had her marked for it, and there's one exactly when she is marked. That the review picks those out, on that move, is only tested.
 - Trying again restores exactly the moment shown, with its signal and the traffic to come, and keeps just the turns before it.
 
 **Moves and faults**
@@ -84,15 +113,17 @@ These hold for every junction, once it has been read.
 **Other drivers**
 - Changing only her exit changes neither the traffic nor her faults, through any series of moves, signals and tries from the review.
 - A driver only chooses a move that has no fault, given the cars that they're shown.
+- In a junction with a spiral, a driver doesn't change lanes while their own leads to the exit that they're making for. Which exit that is, and how they signal, are only tested.
 - Two cars are never in the same place.
 
-The proofs stop at the program's state. They take as given where each move leads and which marking it breaks, and they say nothing of a call that panics.
+The proofs stop at the program's state. Apart from going ahead, they take as given where each move leads and which marking it breaks, and they say nothing of a call that panics.
 
 ## What's only tested
-- Reading a description, where each move leads, which marking it breaks, and exactly which cars she has to give way to. src/sketch.tests states those a second time, in an instructor's terms. It's compared with the program on generated junctions of one to four lanes, on both sides of the road, for every move from every place, and against a car in every other place.
-- The keys, the picture, the replay's timer and all that the screens say. In generated junctions at 80 by 24, the sidebar is checked against the drive's count, outlook and faults, and the signs that it gives on the ring against src/sketch.tests.
+- Reading a description, where each move leads, which marking it breaks, and exactly which cars she has to give way to. src/sketch.tests states those a second time, in an instructor's terms. It's compared with the program on generated junctions of one to four lanes, with and without spirals, on both sides of the road, for every move from every place, and against a car in every other place.
+- The keys, the picture, the replay's timer and all that the screens say. In generated junctions at 80 by 24, the sidebar is checked against the drive's count, outlook and faults, and the signs that it gives on the ring, and where it says that her lane leads, against src/sketch.tests.
 - Where a replay starts, and the earlier change of lane that it names.
 - The advice once her exit is out of reach: whether her lane has to leave first, and whether any other exit is left.
+- That a junction with no spiral has the same moves, faults and seeded traffic as it had before there were spirals, in random drives through six examples and 40 generated junctions.
 - That she's only offered exits that are in reach at the start.
 - That nothing moves between keys, and that other drivers are shown every car and react to signals.
 - That traffic clears while she stays off the ring, that a signal gets her a gap on it, and that a driver who has been around takes the nearest exit, in generated junctions.
