@@ -1,8 +1,7 @@
 # Notes
 
 ## Open questions
-- **Should drivers keep to a lane that leads to their exit where there's no spiral, too?** The ticket says that they do, and also that such a junction keeps its seeded traffic. There, a driver who has to give way to a car coming in sometimes moves inward to pass it. That's kept. In a junction with a spiral anywhere, the driver waits.
-- **Should the approach say where her lane leads?** The ticket says "on any ring", so the sentence begins once she has joined it. Until then, the sidebar lists each lane's arrows.
+- **Is it all right that the signal switches itself off past any exit, and not only hers?** The ticket asks for it at her exit. If it went off only there, it would give her exit away: the same keys would meet different traffic, and earn different faults, for a different exit, against rules 5 and 6. So it goes off past every exit that her lane may or must take, which covers all that the ticket asks. The cost is that she has to signal again if she signalled an exit too early, or for a change of lane as she passed such an exit. To have it only at her exit, rule 6 would have to allow for that.
 
 ## Rules that must always hold
 1. The third exit is the third way out that I come to after my entry. A road that only leads in isn't counted, and my own road comes last.
@@ -16,7 +15,8 @@
 9. Trying again gives me just the moment that the review shows.
 10. Keeping to my lane takes me exactly where the sidebar says it leads.
 11. Every rule here holds on a spiral too, and following one is keeping to my lane.
-12. A junction with no spiral has the same moves, faults and seeded traffic as it had before there were spirals.
+12. Once I've driven past my exit in a lane that could take it, I'm not still signalling for it.
+13. The signal that the sidebar shows is the one that other drivers see.
 
 ## Other rules
 - A lap of the ring is 24 lengths, and begins again where she joined it. The count of exits passed starts again with it.
@@ -24,6 +24,7 @@
 - The arrows on an approach bind her for the first lap: an exit that her entry lane's arrows don't show is out of reach until she has been around once, unless a lane has to leave there. An instructor who means them as advice can write `any` for the lane.
 - Steering at a spiral's exit takes her to wherever the next lane on that side goes, across the line between those two lanes. It's refused if there's no such lane, or that lane has to leave.
 - On a ring of two or more lanes, the markings begin with the exits that she could take on this lap by only going ahead and then leaving, without breaking a marking, and with any at which her lane has to leave on this lap. Neither depends on her own exit.
+- She's told where her lane leads once she has joined the ring. On the approach, the sidebar lists each lane's arrows.
 - She's told "Going once more around is safe" on each lap that her exit is out of reach, even if it's two or more laps away.
 - While her exit is out of reach on this lap, she's warned if her lane has to leave anywhere before her next chance at it.
 - If she crosses a solid line into a lane that has no lawful way out, she's told so, and pointed to the review.
@@ -37,14 +38,16 @@
 - A move that breaks a rule is made, and marked. If a car is in the place where it would end, she stays where she is, the turn passes, and the attempt is still judged.
 - Only a car in the place where her move ends blocks her. So where entering traffic goes first, she can join an inner lane across a car that's standing in the outer one, and isn't marked.
 - A move with no road to go to is refused. It takes no turn, and isn't marked.
-- A signal takes no turn, and stays on until she cancels it. It only changes what other drivers do, so a missing or misleading one isn't marked.
+- A signal takes no turn, and stays on until she cancels it or it switches itself off. It only changes what other drivers do, so a missing or misleading one isn't marked.
+- A signal toward the kerb switches itself off as she carries on past an exit, before the other drivers take their turn. That's on any lap, going ahead or steering, from a lane that the ring's arrows say may or must leave there, whatever her entry lane's arrows showed. Waiting, leaving, a refused move and a move that a car blocks leave it on.
+- "Your signal has switched itself off." stays in the sidebar until she next takes a turn or signals, so a refused move leaves it there. Trying again from such a moment brings it back.
 - Going ahead in a lane that has to leave takes the exit. That's never a fault against her entry lane's arrows, nor for ending the drive before she could go around again.
 - A drive ends as soon as she leaves the ring, by any exit. Another exit than hers is no fault in itself, but the move is judged like any other.
 - Traffic never puts an exit out of reach, since she can signal and wait for a gap, even on the ring. A steady stream may leave none until she signals.
 - Other drivers keep the rules that she's judged by. One who misses a lane change goes around, and then makes for the nearest exit.
-- In a junction with a spiral, a driver whose lane leads to the exit that they're making for doesn't change lanes, or signal a change.
+- In a junction with a spiral, a driver whose lane leads to the exit that they're making for doesn't change lanes, or signal a change. In a junction with none, a driver who has to give way to a car coming in may move inward to pass it.
 - A driver who signals to leave from an inner lane, and finds a car in the way, carries on around. She isn't marked for having trusted the signal.
 - On a move that didn't give way, the review picks out every car that she should have given way to, even without colour.
 - Trying again from the review forgets the later turns and their faults. The same moves then meet the same traffic.
-- The notice, her faults and why she didn't move come before the list of markings. On a small screen, it's the list and the remarks on other drivers that are cut short, and where her lane leads is the last of those to go.
+- The sentence on her signal, the notice, her faults and why she didn't move come before the list of markings. On a small screen, it's the list and the remarks on other drivers that are cut short, and where her lane leads is the last of those to go.
 - Swapping the side of the road mirrors the junction, for this run only. Nothing is saved.

@@ -76,8 +76,7 @@ fn Driver.useful_moves(self, junction: Junction) -> List<Move> {
   (exit, goal) = @aim(junction) else return []
   if trip.along == goal { return [:leave] }
 
-  // Without a spiral, a driver may still change lanes to get past a car that's coming in. NOTES.md
-  // says why.
+  // Without a spiral, a driver may still change lanes to get past a car that's coming in.
   if junction.has_spiral() and route.lane_leads_to(junction, trip, goal) { return [:ahead] }
 
   is_too_far_in = goal - trip.along <= lengths_to_move_out
