@@ -180,8 +180,19 @@ test "after a rewind, the same moves meet the same traffic" (seed: u16) {
   expect drive.scene.drivers == first_time.scene.drivers and drive.trip() == first_time.trip()
 }
 
+// Whether the move would take her on past an exit that she's signalling for, and her lane may take.
+fn would_pass_signalling(drive: Drive, move: Move) -> Bool {
+  :ring(spot, lane) = drive.trip().place() else return false
+  drive.scene.student.signal is :outward
+    and spot % 2 == 1
+    and lane < drive.junction.exit_lanes((spot + 1) / 2 % 12)
+    and drive.trip().after(drive.junction, move) is some(next)
+    and next.is_on_ring()
+    and drive.scene.is_free(next.place())
+}
+
 // Sums up where every car went, how it signalled and what she was marked for, in random drives
-// through busy traffic.
+// through busy traffic. She cancels her signal before she passes an exit.
 fn fingerprint(junctions: [Junction]) -> Text {
   var record = ""
   for seed, junction in junctions {
@@ -190,8 +201,10 @@ fn fingerprint(junctions: [Junction]) -> Text {
       var rng = random.new(seed)
       while not drive.is_over() and drive.turns.size < 60 {
         if rng.chance(0.2) { drive.signal(Signal.all[rng.below(3)]) }
-        was_played = drive.play([Move.wait, :ahead, :ahead, :outward, :inward][rng.below(5)])
-        record.add("{was_played} {drive.trip().place()} {drive.scene.sightings()}\n")
+        move = [Move.wait, :ahead, :ahead, :outward, :inward][rng.below(5)]
+        if would_pass_signalling(drive, move) { drive.signal(:off) }
+        was_played = drive.play(move)
+        record.add("{was_played} {drive.scene.student.seen()} {drive.scene.sightings()}\n")
       }
 
       record.add("{drive.turns.map(turn => turn.faults)}\n")
@@ -201,11 +214,13 @@ fn fingerprint(junctions: [Junction]) -> Text {
   codec.hex(sha256.sha256(record))[..16]
 }
 
-// These were taken before there were spirals.
-test "a junction with no spiral keeps its moves, faults and seeded traffic" {
-  expect fingerprint(examples.all()[..6]) == "89cb77c534bc69bc"
+// These were taken before the signal could switch itself off.
+test "a drive in which she cancels her own signal keeps its moves, faults and seeded traffic" {
+  expect fingerprint(examples.all()) == "46380e6eb99c892f"
   expect fingerprint(List.filled_by(40, seed => invented_with(u32(seed), has_spiral: false)))
-    == "ac832053f1415a9e"
+    == "e293b19bf2d71762"
+  expect fingerprint(List.filled_by(40, seed => invented_with(u32(seed), has_spiral: true)))
+    == "233e790058d29df0"
 }
 
 test "going around a spiral again is never marked, if she takes each new lane" {
