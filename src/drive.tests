@@ -35,6 +35,40 @@ test "a signal stays on until it's given again" {
   expect drive.scene.student.signal is :off and drive.turns.size == 1
 }
 
+// Her signal after she signals toward the kerb between these two lists of moves.
+fn signal_after(exit: Hour, before: Str, after: Str) -> Signal {
+  var drive = driven(crossroads(), exit, before)
+  drive.signal(:outward)
+  for move in moves(after) { expect drive.play(move) }
+  drive.scene.student.signal
+}
+
+test signal_after {
+  west, "aaaa a aaa", "a"                => :outward
+  west, "aaaa a aaaa", "w"               => :outward
+  west, "aaaa a aaaa", "l"               => :outward
+  west, "aaaa a aaaa", "a"               => :off
+  west, "aaaa a aaaa", "i"               => :off
+  west, "iaaa a aaaa", "o"               => :outward
+  0, "iaaa a aaaa aaaaaa", "o"           => :off
+
+  // Her entry lane's arrows don't show this exit, but the ring's do.
+  east, "aaaa a aaaa aaaaaa aaaaaa", "a" => :off
+
+  // This exit isn't hers, which the signal mustn't give away.
+  east, "aaaa a aaaa", "a"               => :off
+}
+
+test "once she has missed her exit, no driver goes on trusting her signal" {
+  var drive = Drive.new(examples.all()[0], 6, west, :busy, each(0..20))
+  while drive.trip().along < 4 { expect drive.play(:ahead) }
+  drive.signal(:outward)
+  while drive.trip().along < 28 {
+    expect drive.play(:ahead)
+    if drive.trip().along > 4 { expect not drive.scene.responses.has(:trusted_signal) }
+  }
+}
+
 // She signals each move, and waits until it can be made without a fault.
 fn check_patient_student(junction: Junction, seed: Int) {
   entry = junction.entries()[seed % junction.entries().size]
@@ -192,8 +226,8 @@ fn would_pass_signalling(drive: Drive, move: Move) -> Bool {
 }
 
 // Sums up where every car went, how it signalled and what she was marked for, in random drives
-// through busy traffic. She cancels her signal before she passes an exit.
-fn fingerprint(junctions: [Junction]) -> Text {
+// through busy traffic. She may cancel her signal herself before she passes an exit.
+fn fingerprint(junctions: [Junction], cancels_by_hand: Bool) -> Text {
   var record = ""
   for seed, junction in junctions {
     for entry in junction.entries() {
@@ -202,7 +236,7 @@ fn fingerprint(junctions: [Junction]) -> Text {
       while not drive.is_over() and drive.turns.size < 60 {
         if rng.chance(0.2) { drive.signal(Signal.all[rng.below(3)]) }
         move = [Move.wait, :ahead, :ahead, :outward, :inward][rng.below(5)]
-        if would_pass_signalling(drive, move) { drive.signal(:off) }
+        if cancels_by_hand and would_pass_signalling(drive, move) { drive.signal(:off) }
         was_played = drive.play(move)
         record.add("{was_played} {drive.scene.student.seen()} {drive.scene.sightings()}\n")
       }
@@ -214,13 +248,19 @@ fn fingerprint(junctions: [Junction]) -> Text {
   codec.hex(sha256.sha256(record))[..16]
 }
 
-// These were taken before the signal could switch itself off.
-test "a drive in which she cancels her own signal keeps its moves, faults and seeded traffic" {
-  expect fingerprint(examples.all()) == "46380e6eb99c892f"
-  expect fingerprint(List.filled_by(40, seed => invented_with(u32(seed), has_spiral: false)))
-    == "e293b19bf2d71762"
-  expect fingerprint(List.filled_by(40, seed => invented_with(u32(seed), has_spiral: true)))
-    == "233e790058d29df0"
+// These were taken before the signal could switch itself off, so she cancelled it by hand.
+test "a drive keeps its moves, faults and seeded traffic, whoever switches the signal off" {
+  set_time_limit(120s)
+  by_hand = each(true, false)
+  expect fingerprint(examples.all(), by_hand) == "46380e6eb99c892f"
+  expect fingerprint(
+    List.filled_by(40, seed => invented_with(u32(seed), has_spiral: false)),
+    by_hand,
+  ) == "e293b19bf2d71762"
+  expect fingerprint(
+    List.filled_by(40, seed => invented_with(u32(seed), has_spiral: true)),
+    by_hand,
+  ) == "233e790058d29df0"
 }
 
 test "going around a spiral again is never marked, if she takes each new lane" {

@@ -5,6 +5,7 @@ import ./description
 import ./judge { Fault }
 import ./junction { Junction }
 import ./priority { Duty }
+import ./scene { Scene }
 import ./sketch { Learner, Position, Sketch, Steering, any_sketch }
 import ./trip { Move, Trip }
 import ./words
@@ -88,6 +89,37 @@ fn check_markings(sketch: Sketch, junction: Junction, twins: Twins) {
 test "on empty roads, every move is possible and marked just as the description says" (seed: u32) {
   (sketch, junction) = sketched(seed, seed % 2 == 0, 4 - seed / 2 % 4, each(false, true))
   for twins in everywhere(sketch, junction, 48) { check_markings(sketch, junction, twins) }
+}
+
+// Tries each move with each signal, from everywhere that she can get to in two laps from this road.
+fn check_signals(sketch: Sketch, junction: Junction, start: Twins) {
+  var pending = List<(Learner, Scene)>(), seen = Set<Learner>()
+  pending.push((start.learner, Scene.new(junction, start.trip.entry, :empty, 0)))
+  while pending.pop() is some((learner, scene)) {
+    if learner.driven > 48 or seen.has(learner) { continue }
+    seen.add(learner)
+    for steering in Steering.all {
+      moved = sketch.drive(learner, steering)?.learner else continue
+      for signal in Signal.all {
+        var signalling = copy scene
+        signalling.set_signal(signal)
+        next = signalling.after(junction, move_for(sketch, steering)) else panic("there's a road")
+        side = words.signal(junction, signal)
+        goes_off =
+          side != "off" and sketch.cancels(side == "left", learner.position, moved.position)
+        expect next.has_signal_switched_off == goes_off
+        expect next.student.signal == if goes_off { :off } else { signal }
+        if signal is :off { pending.push((moved, next)) }
+      }
+    }
+  }
+}
+
+test "her signal switches itself off just where the ring's arrows say that she could leave" (
+  seed: u32,
+) {
+  (sketch, junction) = sketched(seed, seed % 2 == 0, 4 - seed / 2 % 4, each(false, true))
+  check_signals(sketch, junction, everywhere(sketch, junction, 0)[0])
 }
 
 // Drives straight on to the end of the lap, and tries leaving all along the way.

@@ -24,6 +24,8 @@ pub type Scene {
   pub readonly drivers: List<Driver> = [],
   // What drivers did because of the student, in the turn that led to this moment.
   pub readonly responses: List<Response> = [],
+  // Whether her signal switched itself off in that turn, and she hasn't signalled since.
+  pub readonly has_signal_switched_off: Bool = false,
   traffic: Traffic,
   rng: random.Rng,
 }
@@ -51,6 +53,7 @@ pub fn Scene.set_signal(edit self, signal: Signal) {
   claim @is_signalled(old self) and @student.signal == signal
 
   @student.signal = signal
+  @has_signal_switched_off = false
 }
 
 // Whether this is the same moment as `before`, apart from the student's signal.
@@ -71,15 +74,34 @@ pub fn Scene.after(self, junction: Junction, move: Move) -> Scene? {
   claim if result is some(scene) and @student.trip.after(junction, move) is some(asked) {
     is_blocked = any driver in @drivers { driver.car.trip.place() == asked.place() }
     scene.student.trip == (if is_blocked { @student.trip } else { asked })
-      and scene.student.signal == @student.signal
       and scene.student.is_moving == (scene.student.trip != @student.trip)
+  }
+
+  // A signal toward the kerb switches itself off as she goes on around from an exit that the ring's
+  // arrows let her lane take. No other turn changes her signal.
+  claim if result is some(scene) {
+    goes_off = @student.signal is :outward
+      and @student.trip.place() is :ring(spot, lane)
+      and (any hour: Hour {
+        (spot + 1) % 24 == 2 * hour and lane < junction.exit_lanes(hour)
+      })
+      and scene.student.trip.place() is :ring(next_spot, _)
+      and next_spot != spot
+    scene.student.signal == (if goes_off { :off } else { @student.signal })
+      and scene.has_signal_switched_off == goes_off
   }
 
   next = try @student.trip.after(junction, move)
   var scene = self
   scene.student.is_moving = @is_free(next.place())
   if scene.student.is_moving { scene.student.trip = next }
+
+  // Any exit does this. If only hers did, the signal would give away where she's going.
+  switches_off =
+    @student.signal is :outward and @student.trip.passes_up_exit(junction, scene.student.trip)
+  if switches_off { scene.student.signal = :off }
   scene.give_drivers_a_turn(junction)
+  scene.has_signal_switched_off = switches_off
   scene
 }
 

@@ -50,6 +50,25 @@ test "signalling moves nobody, and a move with no road isn't made" {
   expect Scene.new(crossroads(), 6, :empty, 1).drivers.is_empty()
 }
 
+test "a move that a car blocks leaves her signal on at an exit" {
+  var at_exit = scene_with("aaaa a aaaa", ["aaaa a aaaa a"])
+  at_exit.set_signal(:outward)
+  blocked = at_exit.then(crossroads(), :ahead)
+  expect blocked.student.signal is :outward and not blocked.has_signal_switched_off
+
+  past = blocked.then(crossroads(), :ahead)
+  expect past.student.signal is :off and past.has_signal_switched_off
+}
+
+test "her signal is already off when the other drivers take their turn" {
+  // She passes North in the inner lane. The driver would leave her a gap for a signal.
+  var scene = scene_with("iaaa a aaaa aaaaaa", ["aaaa a aaaa aaaaaa"])
+  scene.drivers[0].exit = 3
+  scene.set_signal(:outward)
+  next = scene.then(crossroads(), :ahead)
+  expect next.responses == [] and next.places() == [:ring(0, 0)]
+}
+
 // Runs busy traffic while the student stays at the end of her road.
 fn check_traffic(junction: Junction, seed: Int) {
   var scene = Scene.new(junction, junction.entries()[0], :busy, seed)

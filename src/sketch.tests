@@ -153,6 +153,12 @@ fn Sketch.leave(self, learner: Learner, half_hour: Int, column: Int) -> Outcome?
   }
 }
 
+// Whether a signal to that side switches itself off as she drives from one place to the next.
+pub fn Sketch.cancels(self, signals_left: Bool, from: Position, to: Position) -> Bool {
+  :circling(half_hour, column) = from else return false
+  signals_left == @keeps_left and @leaving(half_hour, column) != "no" and to is :circling(_, _)
+}
+
 // A place that she has to look at before a move. A car there doesn't count if it has stopped and
 // only `if_moving` does, or if it shows that it will leave by the exit at `unless_leaving_at`.
 pub data Glance {

@@ -121,6 +121,11 @@ pub fn Trip.is_at_exit(self, junction: Junction) -> Bool {
   @is_on_ring() and @spot() % 2 == 1 and junction.has_exit(@hour())
 }
 
+// Whether going on to `next` carries the car past an exit that its lane may or must take.
+pub fn Trip.passes_up_exit(self, junction: Junction, next: Trip) -> Bool {
+  @is_at_exit(junction) and @lane < junction.exit_lanes(@hour()) and next.along > @along
+}
+
 // Whether the car's lane leaves the ring here, with no way to carry on in it.
 pub fn Trip.must_leave(self, junction: Junction) -> Bool { @lane_ends(junction, @lane) }
 
