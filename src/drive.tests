@@ -13,6 +13,8 @@ fn driven(junction: Junction, exit: Hour, letters: Str) -> Drive {
   drive
 }
 
+pub fn stand_car_ahead(edit drive: Drive) { scene.block_her_way(edit drive.scene, drive.junction) }
+
 test "a drive ends when she leaves, at her exit or another" {
   expect not driven(crossroads(), west, "aaaa a aaaa").is_over()
   expect driven(crossroads(), west, "aaaa a aaaa l").has_arrived()

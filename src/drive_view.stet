@@ -71,6 +71,10 @@ fn dashboard(drive: Drive) {
   ui.label("Lap {trip.lap() + 1} · {trip.exits_passed(junction).with_noun("exit", "exits")} passed")
   ui.label(words.capitalized(words.position(junction, trip)))
   ui.label("Signal {words.signal(junction, drive.scene.student.signal)}")
+  if drive.scene.has_signal_switched_off {
+    // With a fixed height, a full sidebar can't shorten it.
+    ui.column(height: :fixed(2), children: () => ui.text("Your signal has switched itself off."))
+  }
 }
 
 fn outlook(drive: Drive) {

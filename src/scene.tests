@@ -21,6 +21,12 @@ fn scene_with(student: Str, drivers: [Str]) -> Scene {
   }
 }
 
+// Stands a car in the next place in her lane.
+pub fn block_her_way(edit scene: Scene, junction: Junction) {
+  trip = scene.student.trip.after(junction, :ahead) else panic("she can always go ahead")
+  scene.drivers.push(Driver { car: Car { trip, is_moving: false }, exit: trip.entry })
+}
+
 fn Scene.then(self, junction: Junction, move: Move) -> Scene {
   @after(junction, move) else panic("there's no road there")
 }

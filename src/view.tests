@@ -230,10 +230,14 @@ test "the help's pages go around either way, and it opens on the first" {
   }
 }
 
+const switched_off = "Your signal has switched itself off."
+
 // The claims stop at the Drive, so this checks that the smallest screen says all that it holds.
 fn check_sidebar(screen: Str, drive: Drive, refused: Move?) {
   trip = drive.trip()
   expect screen.contains("Lap {trip.lap() + 1} · {trip.exits_passed(drive.junction)} exit")
+  expect screen.contains("Signal {words.signal(drive.junction, drive.scene.student.seen().signal)}")
+  expect screen.contains(switched_off) == drive.scene.has_signal_switched_off
   if drive.is_over() {
     expect screen.contains("You reached your exit.") == (trip.hour() == drive.exit)
     was_lawful = drive.turns.last()?.faults == []
@@ -277,6 +281,15 @@ fn check_random_drive(junction: Junction, seed: u32, key_count: Size) {
       leaving.play(:leave)
       left = sidebar(render(edit session, edit leaving))
       check_sidebar(left, leaving.drive else panic("she's driving"), none)
+
+      // She tries each way past it with a signal toward the kerb, too.
+      for move in [Move.ahead, :outward, :inward] {
+        var passing = copy app
+        passing.signal(junction.side)
+        passing.play(move)
+        past = sidebar(render(edit session, edit passing))
+        check_sidebar(past, passing.drive else panic("she's driving"), passing.refused)
+      }
     }
 
     session.send_keys(typed(["^", "^", "^", "v", "<", ">", ">"][rng.below(7)]), uses_alt: false)
@@ -535,4 +548,90 @@ test "on each turn, the review picks out just the cars that she's marked for" (s
     for fault in turn.faults { expect sidebar(frame).contains(words.fault(fault)) }
     session.send_keys(typed(">"))
   }
+}
+
+// At Village Green on empty roads, she has just come to exit 1, which is hers.
+const at_pond_lane = "ee tt \r ^^^^^^^^^"
+
+test "her signal switches itself off as she drives past her exit, and she's told for a turn" {
+  expect screen_after(at_pond_lane + "a").contains("Signal left Here: exit 1")
+  expect screen_after(at_pond_lane + "av").contains("Signal left Here: exit 1")
+  expect screen_after(at_pond_lane + "av>").contains("Signal left There's no lane on that side.")
+
+  past = screen_after(at_pond_lane + "av> ^")
+  expect past.contains("Signal off {switched_off} Exit 1 is out of reach on this lap.")
+  expect screen_after(at_pond_lane + "av> ^ r v" + ">".repeat(11)).contains("with no faults.")
+  expect screen_after(at_pond_lane + "av> ^" + each("^", "v")).contains("Signal off Exit 1 is out")
+}
+
+test "a refused move takes no turn, so the sentence on her signal stays" {
+  screen = screen_after(at_pond_lane + "a^ e")
+  expect screen.contains(switched_off) and screen.contains("There's no exit here.")
+}
+
+test "the review shows her signal as it was, and trying again restores it" {
+  missed = at_pond_lane + "a^ r"
+  stopped = frame_after_replays([missed])
+  expect sidebar(stopped).contains("Turn 10: you drove past exit 1.")
+  expect signal_letters(stopped) == ["L"]
+  expect signal_letters(frame_after_replays([missed, ">"])) == []
+  expect sidebar(frame_after_replays([missed, "> < t"])).contains("Signal left Here: exit 1")
+  expect sidebar(frame_after_replays([missed, "> t"])).contains("Signal off {switched_off}")
+}
+
+// The signals on the cars in the picture.
+fn signal_letters(frame: tui.Frame) -> List<Text> {
+  frame.runs().join([]).map(run => copy run.text).filter(text => text == "L" or text == "R")
+}
+
+test "it switches off on a later lap too, and she can signal again at once" {
+  expect screen_after(at_pond_lane + "^").contains("Signal off Exit 1 is out of reach")
+
+  missed_again = at_pond_lane + "^".repeat(1 + 23) + "a^"
+  expect screen_after(missed_again).contains("Lap 2")
+  expect screen_after(missed_again).contains("Signal off {switched_off}")
+  expect screen_after(missed_again + "a").contains("Signal left Exit 1 is out of reach")
+  expect screen_after(missed_again + "aa").contains("Signal off Exit 1 is out of reach")
+}
+
+test "only a signal toward the kerb switches itself off, on either side of the road" {
+  expect screen_after(at_pond_lane + "d^").contains("Signal right Exit 1 is out of reach")
+  expect screen_after("s" + at_pond_lane + "d^").contains("Signal off {switched_off}")
+}
+
+test "her signal stays on in a lane that may not leave" {
+  at_weir_road = at_mill_cross + ">" + "^".repeat(20)
+  expect screen_after(at_weir_road).contains("Here: exit 3, Weir Road. Your lane may not leave.")
+
+  past = screen_after(at_weir_road + "a^")
+  expect past.contains("Signal left") and not past.contains(switched_off)
+}
+
+test "steering out of a lane that has to leave switches her signal off, and leaving doesn't" {
+  signalling = "vvvvvvv ee tt \r ^^^^^^^^^ a"
+  expect screen_after(signalling).contains("Here: exit 1, West. Your lane has to leave.")
+  expect screen_after(signalling + ">").contains(
+    "Left lane of the ring Signal off {switched_off} Exit 1 is out of reach on this lap. "
+      + "Going once more around is safe. Your lane has to leave before then, so move over first. "
+      + "On this lap"
+  )
+  expect screen_after(signalling + "^").contains("Signal left You reached your exit. No faults.")
+}
+
+test "her signal stays on when a car is in the way" {
+  var app = App.new(examples.all(), 1), session = ui.Session.new((80, 24))
+  session.send_keys(typed(at_pond_lane + "a"), uses_alt: false)
+  _ = render(edit session, edit app)
+  edit blocked = app.drive else panic("she's driving")
+  drive.stand_car_ahead(edit blocked)
+
+  session.send_keys(typed("^"))
+  expect sidebar(render(edit session, edit app))
+    .contains("Signal left A car is in the way, so you stay.")
+}
+
+test "a long road name doesn't cut the sentence on her signal short" {
+  name = "Long ".repeat(each(0..150))
+  junction = described("name Long\ndrive left\nlanes 2\nroad 6 South\nroad 9 {name}Road")
+  expect screen_after("e tt \r ^^^^^^^^^ a^", [junction]).contains(switched_off)
 }
