@@ -13,7 +13,9 @@ const legend = [
 ]
 
 const rules = [
-  "Left and right are the driver's. Signalling doesn't take a turn.",
+  "Left and right are the driver's. Signalling doesn't take a turn. A signal toward the kerb "
+    + "switches itself off when you drive past your exit, or any other, in a lane that may or must "
+    + "leave there.",
   "Joining: give way to a car in front of you or up to two lengths back, in the "
     + "lanes that you join or cross, unless it signals to leave at your road. At a stop "
     + "line, wait a turn first. A white line across the ring makes the ring give way.",

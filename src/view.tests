@@ -224,6 +224,10 @@ test "the help fits a small screen, and keys don't drive the car while it's open
   expect screen_after(at_mill_cross + "? ^^" + keys + "?") == screen_after(at_mill_cross)
 }
 
+test "the help says that a signal switches itself off" {
+  expect frame_after_replays(["?>"]).text().contains("switches itself off")
+}
+
 test "the help's pages go around either way, and it opens on the first" {
   for (keys, page) in [("?", 1), ("?><", 1), ("?>>>", 1), ("?<", 3), ("?>??", 1)] {
     expect frame_after_replays([keys]).text().contains("(page {page} of 3)")
