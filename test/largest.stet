@@ -8,7 +8,8 @@ import ./player { Player, on_terminal, up }
 const left = "\x1b[D"
 
 fn main() {
-  drive_around("exit may | may | may | may", up.repeat(1000))
+  // She signals for each exit, and drives past it.
+  drive_around("exit may | may | may | may", ("d" + up.repeat(4)).repeat(250))
 
   // Every road is a spiral, so she has to keep moving toward the island.
   drive_around("exit may | may | may | must\nspiral", (left + up).repeat(400))

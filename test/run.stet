@@ -10,7 +10,9 @@ fn main() {
   var player = Player.new(terminal, 80, 24)
   player.press("", "Village Green")
   player.press("tt\r", "Take exit 3, Orchard Way")
-  player.press(up.repeat(22), "Going once more around is safe.")
+  player.press(up.repeat(21) + "a", "Signal left")
+  player.press(up, "Your signal has switched itself")
+  player.press("", "Going once more around is safe.")
   player.press(up.repeat(23) + "e", "You reached your exit.")
   player.press("r", "This was the place to leave.")
   player.quit()
