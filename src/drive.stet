@@ -148,6 +148,13 @@ pub fn Drive.play(edit self, move: Move) -> Bool {
     @has_arrived() or @turns.last()?.lost_lap == lap
   }
 
+  // Once she has driven past her exit in a lane that could take it, she isn't signalling for it.
+  spec goal = along_at_exit((old @trip()).entry, old @exit, lap)
+  claim if (old @trip()).along <= goal < @trip().along
+      and (old @trip()).lane < @junction.exit_lanes(@exit) {
+    @scene.student.signal is not :outward
+  }
+
   next = @scene.after(@junction, move) else return false
   faults = judge.faults(@junction, @scene.student, @scene.sightings(), move)
   lost_lap = lap_lost(@junction, @exit, @trip(), next.student.trip)

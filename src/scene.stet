@@ -29,6 +29,9 @@ pub type Scene {
   traffic: Traffic,
   rng: random.Rng,
 }
+  // She's never told that her signal has switched itself off while it's on.
+  claim if @has_signal_switched_off { @student.signal is :off }
+
   // No two cars are ever in the same place.
   claim every driver in @drivers { driver.car.trip.place() != @student.trip.place() }
   claim every i, one in @drivers {
@@ -50,13 +53,13 @@ pub fn Scene.is_free(self, place: Place) -> Bool {
 
 // Signalling doesn't take a turn.
 pub fn Scene.set_signal(edit self, signal: Signal) {
-  claim @is_signalled(old self) and @student.signal == signal
+  claim @is_signalled(old self) and @student.signal == signal and not @has_signal_switched_off
 
   @student.signal = signal
   @has_signal_switched_off = false
 }
 
-// Whether this is the same moment as `before`, apart from the student's signal.
+// Whether this is the same moment as `before`, apart from the student's signal and the news of it.
 pub spec fn Scene.is_signalled(self, before: Scene) -> Bool {
   @student == Car { ..before.student, signal: @student.signal }
     and identical(@drivers, before.drivers)
@@ -91,6 +94,11 @@ pub fn Scene.after(self, junction: Junction, move: Move) -> Scene? {
       and scene.has_signal_switched_off == goes_off
   }
 
+  // The other drivers are shown the signal that she's left with, and never the one that went off.
+  claim if result is some(scene) {
+    every Driver.decide(_, _, _, seen) returned _ { seen == scene.student.seen() }
+  }
+
   next = try @student.trip.after(junction, move)
   var scene = self
   scene.student.is_moving = @is_free(next.place())
@@ -100,8 +108,8 @@ pub fn Scene.after(self, junction: Junction, move: Move) -> Scene? {
   switches_off =
     @student.signal is :outward and @student.trip.passes_up_exit(junction, scene.student.trip)
   if switches_off { scene.student.signal = :off }
-  scene.give_drivers_a_turn(junction)
   scene.has_signal_switched_off = switches_off
+  scene.give_drivers_a_turn(junction)
   scene
 }
 
