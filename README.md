@@ -24,6 +24,10 @@ The first screen chooses the junction, the entry, the exit, the side of the road
 | ? | The legend, the rules and spirals. ← → turn its pages |
 | Esc, q | Back, and quit |
 
+A signal toward the kerb switches itself off when you drive past your exit in a lane that may or must
+leave there, and the sidebar says so. It does the same at any other exit, since your car doesn't know
+which is yours. That isn't a fault, and you can signal again at once.
+
 On a ring of two or more lanes, the sidebar says which exits your lane leads to on this lap, and
 where it has to leave. In the review, a `!` follows each car that you should have given way to.
 
@@ -104,11 +108,17 @@ These hold for every junction, with or without spirals, once it has been read.
 - Trying again restores exactly the moment shown, with its signal and the traffic to come, and keeps just the turns before it.
 
 **Moves and faults**
-- A move takes her car where she asked, or leaves it in place if another car is there. It adds one turn to the record and alters no other. A refused move changes nothing in the drive, and a signal changes only her signal. Nothing changes a drive's junction or her exit.
+- A move takes her car where she asked, or leaves it in place if another car is there. It adds one turn to the record and alters no other. A refused move changes nothing in the drive, and a signal changes only her signal and the news that it switched itself off. Nothing changes a drive's junction or her exit.
 - A move has a fault exactly when it breaks a marking, runs a stop line or fails to give way. Her signal makes no difference to that.
 - Waiting is never a fault. Nor is keeping to a lane that carries on around, on any lap, except for failing to give way where entering traffic goes first. A move on the ring that has no fault has none a lap later either.
 - If two cars start side by side, on a road, on the ring or where they join, and moves that break no marking would cross or meet, one has to give way. If both make for a free place between them, that's whichever moves second. This leaves out a car that signals to leave at an exit and then stays on the ring, as other drivers do if their way out is blocked.
 - Two cars that keep their lanes never each have to give way to the other.
+
+**Her signal**
+- A turn switches her signal off exactly when it's toward the kerb and she goes on around from an exit that the ring's arrows let her lane take. No other turn changes it.
+- When a move takes her past her exit from a lane that could take it, she isn't left signalling toward the kerb.
+- On each turn, other drivers are shown her car with the signal that it has at the end of that turn. That the sidebar shows that signal is only tested.
+- The drive holds the news that it switched itself off from just such a turn, until her next turn or signal. Showing the sentence is only tested.
 
 **Other drivers**
 - Changing only her exit changes neither the traffic nor her faults, through any series of moves, signals and tries from the review.
@@ -119,11 +129,11 @@ These hold for every junction, with or without spirals, once it has been read.
 The proofs stop at the program's state. Apart from going ahead, they take as given where each move leads and which marking it breaks, and they say nothing of a call that panics.
 
 ## What's only tested
-- Reading a description, where each move leads, which marking it breaks, and exactly which cars she has to give way to. src/sketch.tests states those a second time, in an instructor's terms. It's compared with the program on generated junctions of one to four lanes, with and without spirals, on both sides of the road, for every move from every place, and against a car in every other place.
-- The keys, the picture, the replay's timer and all that the screens say. In generated junctions at 80 by 24, the sidebar is checked against the drive's count, outlook and faults, and the signs that it gives on the ring, and where it says that her lane leads, against src/sketch.tests.
+- Reading a description, where each move leads, which marking it breaks, and exactly which cars she has to give way to. src/sketch.tests states those a second time, in an instructor's terms, along with where her signal switches itself off. It's compared with the program on generated junctions of one to four lanes, with and without spirals, on both sides of the road, for every move from every place, and against a car in every other place.
+- The keys, the picture, the replay's timer and all that the screens say. In generated junctions at 80 by 24, the sidebar is checked against the drive's count, signal, outlook and faults, and the signs that it gives on the ring, and where it says that her lane leads, against src/sketch.tests.
 - Where a replay starts, and the earlier change of lane that it names.
 - The advice once her exit is out of reach: whether her lane has to leave first, and whether any other exit is left.
-- That a junction with no spiral has the same moves, faults and seeded traffic as it had before there were spirals, in random drives through six examples and 40 generated junctions.
+- That a drive has the same moves, faults and seeded traffic as it had before the signal could switch itself off, with her cancelling it by hand at those exits. That's in random drives through the eight examples and 80 generated junctions.
 - That she's only offered exits that are in reach at the start.
 - That nothing moves between keys, and that other drivers are shown every car and react to signals.
 - That traffic clears while she stays off the ring, that a signal gets her a gap on it, and that a driver who has been around takes the nearest exit, in generated junctions.
