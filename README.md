@@ -84,41 +84,51 @@ must leave:
 - Giving way follows the lanes: a car counts if its lane is about to become one that you join, cross or move into.
 
 ## What's proved
-These hold for every junction, with or without spirals, once it has been read.
+These hold for every junction, with or without spirals, once it has been read. "She" is the student.
+
+The proofs are about what the program works out, and not what it shows or which key does what. They
+say nothing of a step that crashes. They also take these as given, so they're only tested:
+- where steering or leaving takes a car, and which lanes have to leave
+- which marking a move breaks, and when she has to stop at a stop line
+- exactly which cars she has to give way to
+- that she's judged against every car, and that drivers see each car's true place and signal
 
 **Counting exits**
 - An exit's number is the count of ways out from the entry up to it, and the ring meets each exit in that order.
 - The count of exits passed goes up by one as she drives past each, starts again with each lap, and doesn't change otherwise. The exit that she's at is always the next in that count.
 
 **What's in reach**
-- A drive counts the exit as in reach on this lap exactly when some list of moves that break no marking leaves by it on this lap. It counts it as out of reach from this lane exactly when none does, on any lap.
-- A move is blamed exactly when it loses the first lap on which she could still have taken her exit, whether that's this lap or a later one. Taking her exit is never blamed. If the exit was in reach at the start and no move is blamed, it's still in reach, or she has taken it.
+- Her exit counts as in reach on this lap exactly when she could take it on this lap without breaking a marking. It counts as out of reach from this lane exactly when she couldn't on any lap.
+- A move is *blamed* for a miss exactly when it loses her next chance at her exit, on this lap or a later one. Taking her exit is never blamed.
+- If her exit was in reach at the start and no move is blamed, it's still in reach, or she has taken it.
 
 **Where a lane leads**
-- The exits that are listed for her lane are exactly those that she could take on this lap by only going ahead and then leaving, without breaking a marking. An exit is named as the one where it has to leave exactly when going ahead takes her off there on this lap. Putting those into the sidebar's sentences is only tested.
-- Going ahead from a spiral's exit, in a lane that carries on, arrives in the middle of the road's mouth, nearer the kerb by one for each lane that must leave. Anywhere else it keeps the same lane, and it never breaks a marking.
+- The exits that are listed for her lane are exactly those that she could take on this lap by only going ahead and then leaving, without breaking a marking.
+- Her lane is said to have to leave at an exit exactly when going ahead would take her off there on this lap.
+- Going ahead in a lane that carries on breaks no marking, and keeps her in that lane. Past a spiral's exit, that's one lane nearer the kerb for each lane that must leave.
 - No move from one of the junction's lanes takes a car onto the island, or onto a place that counts as hatched.
-- Two cars that carry on around side by side never meet, and neither has to give way to the other.
+- Two cars that keep their lanes side by side on the ring never meet, and neither has to give way to the other.
 
 **The review**
 - It lists exactly the blamed moves and the faults, and opens on a blamed move if there is one.
 - Left to run, a replay stops just before the move that it's about. For a blamed move, there was a way at that moment and none after it.
-- The way that it marks breaks no marking, and leaves by her exit on the lap that was lost. The move that it offers isn't the one she made, breaks no marking, and takes her exit or keeps it in reach on that lap. Neither takes traffic into account, so she may have to wait for a gap.
-- The cars that a move should have given way to are exactly those that would each have had her marked for it, and there's one exactly when she is marked. That the review picks those out, on that move, is only tested.
+- The way that it shows breaks no marking, and leaves by her exit on the lap that was lost. The move that it suggests starts such a way, and isn't the one she made. Both ignore traffic, so she may have to wait for a gap.
+- A move that's marked for not giving way has at least one car to pick out, and any other move has none. They're exactly the cars that would each have had her marked for it. That the review puts its `!` on them, on that move, is only tested.
 - Trying again restores exactly the moment shown, with its signal and the traffic to come, and keeps just the turns before it.
 
 **Moves and faults**
-- A move takes her car where she asked, or leaves it in place if another car is there. It adds one turn to the record and alters no other. A refused move changes nothing in the drive, and a signal changes only her signal and the news that it switched itself off. Nothing changes a drive's junction or her exit.
+- A move takes her car where she asked, or leaves it in place if another car is there. It adds one turn to the record and alters no other.
+- A refused move changes nothing in the drive. Signalling takes no turn, and moves nobody. Nothing changes a drive's junction or her exit.
 - A move has a fault exactly when it breaks a marking, runs a stop line or fails to give way. Her signal makes no difference to that.
 - Waiting is never a fault. Nor is keeping to a lane that carries on around, on any lap, except for failing to give way where entering traffic goes first. A move on the ring that has no fault has none a lap later either.
-- If two cars start side by side, on a road, on the ring or where they join, and moves that break no marking would cross or meet, one has to give way. If both make for a free place between them, that's whichever moves second. This leaves out a car that signals to leave at an exit and then stays on the ring, as other drivers do if their way out is blocked.
+- If two cars are side by side, on a road, on the ring or where they join, and their paths would cross or meet, one has to give way. If both make for a free place between them, that's whichever moves second. This leaves out a move that breaks a marking, and a car that signals to leave at an exit and then stays on the ring, as other drivers do if their way out is blocked.
 - Two cars that keep their lanes never each have to give way to the other.
 
 **Her signal**
 - A turn switches her signal off exactly when it's toward the kerb and she goes on around from an exit that the ring's arrows let her lane take. No other turn changes it.
 - When a move takes her past her exit from a lane that could take it, she isn't left signalling toward the kerb.
-- On each turn, other drivers are shown her car with the signal that it has at the end of that turn. That the sidebar shows that signal is only tested.
-- The drive holds the news that it switched itself off from just such a turn, until her next turn or signal. Showing the sentence is only tested.
+- Other drivers take their turn only after she has moved and any signal has switched itself off. That they see the signal that the sidebar shows is only tested.
+- "Your signal has switched itself off." is due exactly from a turn that switches it off until her next turn or signal.
 
 **Other drivers**
 - Changing only her exit changes neither the traffic nor her faults, through any series of moves, signals and tries from the review.
@@ -126,14 +136,12 @@ These hold for every junction, with or without spirals, once it has been read.
 - In a junction with a spiral, a driver doesn't change lanes while their own leads to the exit that they're making for. Which exit that is, and how they signal, are only tested.
 - Two cars are never in the same place.
 
-The proofs stop at the program's state. Apart from going ahead, they take as given where each move leads and which marking it breaks, and they say nothing of a call that panics.
-
 ## What's only tested
-- Reading a description, where each move leads, which marking it breaks, and exactly which cars she has to give way to. src/sketch.tests states those a second time, in an instructor's terms, along with where her signal switches itself off. It's compared with the program on generated junctions of one to four lanes, with and without spirals, on both sides of the road, for every move from every place, and against a car in every other place.
+- Reading a description, where each move leads, which marking it breaks, stop lines, and exactly which cars she has to give way to. src/sketch.tests and src/model.tests state those a second time, in an instructor's terms, along with where her signal switches itself off. That model is compared with the program on generated junctions of one to four lanes, with and without spirals, on both sides of the road, for every move from every place, and against a car in every other place.
 - The keys, the picture, the replay's timer and all that the screens say. In generated junctions at 80 by 24, the sidebar is checked against the drive's count, signal, outlook and faults, and the signs that it gives on the ring, and where it says that her lane leads, against src/sketch.tests.
 - Where a replay starts, and the earlier change of lane that it names.
 - The advice once her exit is out of reach: whether her lane has to leave first, and whether any other exit is left.
 - That a drive has the same moves, faults and seeded traffic as it had before the signal could switch itself off, with her cancelling it by hand at those exits. That's in random drives through the eight examples and 80 generated junctions.
 - That she's only offered exits that are in reach at the start.
-- That nothing moves between keys, and that other drivers are shown every car and react to signals.
+- That nothing moves between keys, that she's judged against every car, and that other drivers see every car and react to signals.
 - That traffic clears while she stays off the ring, that a signal gets her a gap on it, and that a driver who has been around takes the nearest exit, in generated junctions.
