@@ -1,8 +1,5 @@
 # Notes
 
-## Open questions
-- **Is it all right that the signal switches itself off past any exit, and not only hers?** The ticket asks for it at her exit. If it went off only there, it would give her exit away: the same keys would meet different traffic, and earn different faults, for a different exit, against rules 5 and 6. So it goes off past every exit that her lane may or must take, which covers all that the ticket asks. The cost is that she has to signal again if she signalled an exit too early, or for a change of lane as she passed such an exit. To have it only at her exit, rule 6 would have to allow for that.
-
 ## Rules that must always hold
 1. The third exit is the third way out that I come to after my entry. A road that only leads in isn't counted, and my own road comes last.
 2. I'm told that my exit is out of reach on this lap exactly when the markings leave me no way to it.
@@ -39,7 +36,7 @@
 - Only a car in the place where her move ends blocks her. So where entering traffic goes first, she can join an inner lane across a car that's standing in the outer one, and isn't marked.
 - A move with no road to go to is refused. It takes no turn, and isn't marked.
 - A signal takes no turn, and stays on until she cancels it or it switches itself off. It only changes what other drivers do, so a missing or misleading one isn't marked.
-- A signal toward the kerb switches itself off as she carries on past an exit, before the other drivers take their turn. That's on any lap, going ahead or steering, from a lane that the ring's arrows say may or must leave there, whatever her entry lane's arrows showed. Waiting, leaving, a refused move and a move that a car blocks leave it on.
+- A signal toward the kerb switches itself off as she carries on past any exit, hers or not, before the other drivers take their turn. That's on any lap, going ahead or steering, from a lane that the ring's arrows say may or must leave there, whatever her entry lane's arrows showed. Waiting, leaving, a refused move and a move that a car blocks leave it on.
 - "Your signal has switched itself off." stays in the sidebar until she next takes a turn or signals, so a refused move leaves it there. Trying again from such a moment brings it back.
 - Going ahead in a lane that has to leave takes the exit. That's never a fault against her entry lane's arrows, nor for ending the drive before she could go around again.
 - A drive ends as soon as she leaves the ring, by any exit. Another exit than hers is no fault in itself, but the move is judged like any other.
