@@ -1,6 +1,7 @@
 import codec
 import random
 import sha256
+import ./car { Car }
 import ./examples
 import ./samples { crossroads, described, invented, invented_with, lane_drop, moves }
 
@@ -14,6 +15,8 @@ fn driven(junction: Junction, exit: Hour, letters: Str) -> Drive {
 }
 
 pub fn stand_car_ahead(edit drive: Drive) { scene.block_her_way(edit drive.scene, drive.junction) }
+
+pub fn add_car(edit drive: Drive, car: Car) { scene.add_car(edit drive.scene, car) }
 
 test "a drive ends when she leaves, at her exit or another" {
   expect not driven(crossroads(), west, "aaaa a aaaa").is_over()

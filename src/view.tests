@@ -1,12 +1,12 @@
 import random
 import extra/tui
-import ./car { Sighting, Signal }
+import ./car { Car, Sighting, Signal }
 import ./drive { Drive }
 import ./examples
 import ./judge
 import ./junction { Junction }
 import ./samples { described, invented }
-import ./trip { Move }
+import ./trip { Move, Place, Trip }
 import ./words
 
 // In a test's keys, ^ v < and > stand for the arrows, and spaces are for the reader.
@@ -638,4 +638,83 @@ test "a long road name doesn't cut the sentence on her signal short" {
   name = "Long ".repeat(each(0..150))
   junction = described("name Long\ndrive left\nlanes 2\nroad 6 South\nroad 9 {name}Road")
   expect screen_after("e tt \r ^^^^^^^^^ a^", [junction]).contains(switched_off)
+}
+
+// The program on a screen of 80 by 24, for tests that look at it between keys.
+type Sitting { app: App, session: ui.Session }
+
+fn Sitting.new(keys: Str, seed: u32 = 1, junctions: List<Junction> = examples.all()) -> Sitting {
+  var sitting = Sitting { app: App.new(junctions, seed), session: ui.Session.new((80, 24)) }
+  _ = sitting.press(keys)
+  sitting
+}
+
+fn Sitting.press(edit self, keys: Str) -> tui.Frame {
+  @session.send_keys(typed(keys), uses_alt: false)
+  render(edit @session, edit @app)
+}
+
+fn Sitting.drive(self) -> read Drive { @app.drive else panic("there's no drive") }
+
+fn Sitting.places(self) -> List<Place> { @drive().scene.sightings().map(seen => seen.place) }
+
+// Adds a car that has come this far from her own road, so 0 is level with her entry.
+fn Sitting.add_car(edit self, lane: Int, along: Int, is_moving: Bool = true) {
+  edit hers = @app.drive else panic("there's no drive")
+  trip = Trip { ..Trip.start(hers.trip().entry, lane), along }
+  drive.add_car(edit hers, Car { trip, is_moving })
+}
+
+const in_the_way = "A car is in the way, so you stay."
+
+// On empty roads from Bd du Sud, where entering traffic goes first. Its entry is at spot 13.
+const at_place_du_marche = "vvv tt \r"
+
+test "a car across her way in keeps her at the line, with no fault where she goes first" {
+  var sitting = Sitting.new(at_place_du_marche + "<^^^")
+  sitting.add_car(0, 0, is_moving: each(false, true))
+  expect sidebar(sitting.press("^")).contains(in_the_way)
+  expect sitting.drive().trip().is_at_line() and sitting.drive().turns.size == 5
+  expect sitting.drive().fault_count() == 0
+}
+
+test "a car one length further on, or in the middle of the mouth, isn't across her way in" {
+  var sitting = Sitting.new(at_place_du_marche + "<^^^")
+  sitting.add_car(0, each(1, 23))
+  expect not sidebar(sitting.press("^")).contains(in_the_way)
+  expect sitting.drive().trip().place() == :ring(13, 1) and sitting.drive().fault_count() == 0
+}
+
+test "where the ring goes first, a car across her way in stops her and she's marked for it" {
+  var sitting = Sitting.new(at_mill_cross + ">^^^")
+  sitting.add_car(0, 0)
+  expect sidebar(sitting.press("^"))
+    .contains("You didn't give way to a car on the ring. {in_the_way}")
+  expect sitting.drive().trip().is_at_line()
+
+  review = sitting.press("r >>>")
+  expect sidebar(review).contains("Turn 5: a car was in your way.") and picked_out(review).size == 1
+  expect sitting.app.review?.cars_wronged() == [Sighting { place: :ring(13, 0) }]
+}
+
+test "a driver stays at the line for as long as she stands across their way in" {
+  var sitting = Sitting.new(at_place_du_marche + "^^^^ ^")
+  sitting.add_car(1, -1)
+  for _ in 0..60 {
+    _ = sitting.press("v")
+    expect sitting.places() == [:approach(6, 1, 1)]
+  }
+
+  _ = sitting.press("^")
+  expect sitting.places() == [:ring(13, 1)]
+}
+
+test "in the seeded traffic where they were found, nobody joins through a car" {
+  var joining = Sitting.new("vvv t \r <^^^ vvvvvvv", seed: 0)
+  expect joining.places().has(:ring(13, 0))
+  expect sidebar(joining.press("^")).contains(in_the_way) and joining.drive().trip().is_at_line()
+
+  standing = Sitting.new("vvv t \r ^^^^^ vvvv", seed: 0)
+  expect standing.drive().trip().place() == :ring(13, 0)
+  expect standing.places().has(:approach(6, 1, 1)) and not standing.places().has(:ring(13, 1))
 }
