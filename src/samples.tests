@@ -60,6 +60,15 @@ pub fn double_spiral() -> Junction {
     """)
 }
 
+// The same junction, but entering traffic goes first at every road, so queues form on the ring.
+pub fn entering_first(take junction: Junction) -> Junction {
+  for hour in 0..12 {
+    if edit junction.roads[hour] is some(road) { road.priority = :entering }
+  }
+
+  junction
+}
+
 // One letter for each move: wait, ahead, outward, inward or leave. Spaces are for the reader.
 pub fn moves(letters: Str) -> List<Move> {
   letters.bytes.filter_map(letter => Move.all.first_where(move => move.name[0] == letter))

@@ -38,6 +38,29 @@ pub type Scene {
     every j, other in @drivers { i == j or one.car.trip.place() != other.car.trip.place() }
   }
 
+// Whether `other` is level with the entry by which a car has just joined, in a lane that it
+// crossed.
+spec fn is_across_way_in(joined: Trip, other: Trip) -> Bool {
+  joined.along == 0
+    and joined.place() is :ring(spot, lane)
+    and other.place() is :ring(other_spot, other_lane)
+    and other_spot == spot
+    and other_lane < lane
+}
+
+// Whether one car's last turn took it onto the ring through another, which stayed where it was.
+spec fn joined_through(car: Car, other: Car) -> Bool {
+  car.is_moving and not other.is_moving and is_across_way_in(car.trip, other.trip)
+}
+
+spec fn Scene.has_joined_through_a_car(self) -> Bool {
+  any driver in @drivers {
+    joined_through(@student, driver.car)
+      or joined_through(driver.car, @student)
+      or any other in @drivers { joined_through(driver.car, other.car) }
+  }
+}
+
 // The student starts in the kerb lane, at the far end of her road.
 pub fn Scene.new(junction: Junction, entry: Hour, traffic: Traffic, seed: Int) -> Scene {
   var scene = Scene { student: Car { trip: Trip.start(entry, 0) }, traffic, rng: random.new(seed) }
@@ -79,6 +102,9 @@ pub fn Scene.after(self, junction: Junction, move: Move) -> Scene? {
     scene.student.trip == (if is_blocked { @student.trip } else { asked })
       and scene.student.is_moving == (scene.student.trip != @student.trip)
   }
+
+  // Nobody joins the ring through a standing car.
+  claim if result is some(scene) { not scene.has_joined_through_a_car() }
 
   // A signal toward the kerb switches itself off as she goes on around from an exit that the ring's
   // arrows let her lane take. No other turn changes her signal.

@@ -1,6 +1,6 @@
 import ./examples
 import ./judge
-import ./samples { crossroads, invented, trip_after }
+import ./samples { crossroads, entering_first, invented, trip_after }
 
 fn are_apart(student: Str, drivers: [Str]) -> Bool {
   places = drivers.map(letters => trip_after(crossroads(), letters).place())
@@ -113,4 +113,42 @@ test "in the examples, drivers keep the rules, never collide and all get through
 
 test "in any junction, drivers keep the rules, never collide and all get through" (seed: u32) {
   check_traffic(invented(seed), seed)
+}
+
+// Where each car is before and after a turn, hers included.
+fn journeys(before: Scene, after: Scene) -> List<(Place, Place)> {
+  var found: List<(Place, Place)> = [(before.student.trip.place(), after.student.trip.place())]
+  staying = before.drivers.filter(driver => driver.car.trip.gone < approach_lengths)
+  for index, driver in staying {
+    found.push((driver.car.trip.place(), after.drivers[index].car.trip.place()))
+  }
+
+  found
+}
+
+// She drives and stops at random from each road, and takes no notice of the traffic.
+fn check_joining(junction: Junction, seed: u32) {
+  var rng = random.new(seed)
+  for entry in junction.entries() {
+    var scene = Scene.new(junction, entry, :busy, seed)
+    while scene.student.trip.along < 2 {
+      move = if rng.chance(0.8) { Move.wait } else if rng.chance(0.2) { :inward } else { :ahead }
+      next = scene.after(junction, move) else continue
+      moved = journeys(scene, next)
+      for journey in moved {
+        (:approach(_, _, _), :ring(spot, lane)) = journey else continue
+        for crossed in 0..lane {
+          expect not moved.has((:ring(spot, crossed), :ring(spot, crossed)))
+        }
+      }
+
+      scene = next
+    }
+  }
+}
+
+test "in any junction, nobody joins the ring through a car that stays where it is" (seed: u32) {
+  check_joining(invented(seed), seed)
+  check_joining(entering_first(invented(seed)), seed)
+  check_joining(entering_first(examples.all()[7]), seed)
 }
