@@ -1,5 +1,8 @@
 # Notes
 
+## Open questions
+- **Should a standing car block a way out, as it does a way in?** A car that leaves from an inner lane can still pass through one that stands level with it further out. She's marked for that unless the car shows that it will leave too, and other drivers only do it then. Blocking it would change seeded traffic, which the owner has only allowed for joining.
+
 ## Rules that must always hold
 1. The third exit is the third way out that I come to after my entry. A road that only leads in isn't counted, and my own road comes last.
 2. I'm told that my exit is out of reach on this lap exactly when the markings leave me no way to it.
@@ -14,6 +17,7 @@
 11. Every rule here holds on a spiral too, and following one is keeping to my lane.
 12. Once I've driven past my exit in a lane that could take it, I'm not still signalling for it.
 13. The signal that the sidebar shows is the one that other drivers see.
+14. Nobody joins the ring through a standing car.
 
 ## Other rules
 - A lap of the ring is 24 lengths, and begins again where she joined it. The count of exits passed starts again with it.
@@ -32,8 +36,9 @@
 - Leaving from an inner lane gives way to a car further out that's level with her, or moving up one length behind, unless it shows that it will leave too.
 - Steering out of a lane at the place where it has to leave gives way to a car that's level with her in any further lane that may leave there, whether it signals or not.
 - If two cars make for the same free place from either side, it goes to the one that moves first. She always moves before the other drivers.
-- A move that breaks a rule is made, and marked. If a car is in the place where it would end, she stays where she is, the turn passes, and the attempt is still judged.
-- Only a car in the place where her move ends blocks her. So where entering traffic goes first, she can join an inner lane across a car that's standing in the outer one, and isn't marked.
+- A move that breaks a rule is made, and marked. If a car is in the way, she stays where she is, the turn passes, and the attempt is still judged.
+- A car is in her way if it's in the place where her move ends, or level with the entry in a lane that she'd cross to join, moving or not. Trying to join across it is no fault where entering traffic goes first, and is marked where the ring does.
+- Another driver stays at the line if a car in a lane that they'd cross stays level with the entry for that turn. One that moves on or arrives in that turn doesn't hold them, so two cars can join side by side, and one of them may be hers.
 - A move with no road to go to is refused. It takes no turn, and isn't marked.
 - A signal takes no turn, and stays on until she cancels it or it switches itself off. It only changes what other drivers do, so a missing or misleading one isn't marked.
 - A signal toward the kerb switches itself off as she carries on past any exit, hers or not, before the other drivers take their turn. That's on any lap, going ahead or steering, from a lane that the ring's arrows say may or must leave there, whatever her entry lane's arrows showed. Waiting, leaving, a refused move and a move that a car blocks leave it on.

@@ -117,7 +117,7 @@ say nothing of a step that crashes. They also take these as given, so they're on
 - Trying again restores exactly the moment shown, with its signal and the traffic to come, and keeps just the turns before it.
 
 **Moves and faults**
-- A move takes her car where she asked, or leaves it in place if another car is there. It adds one turn to the record and alters no other.
+- A move takes her car where she asked, or leaves it in place if another car is there, or is level with the entry in a lane that she'd cross to join. It adds one turn to the record and alters no other.
 - A refused move changes nothing in the drive. Signalling takes no turn, and moves nobody. Nothing changes a drive's junction or her exit.
 - A move has a fault exactly when it breaks a marking, runs a stop line or fails to give way. Her signal makes no difference to that.
 - Waiting is never a fault. Nor is keeping to a lane that carries on around, on any lap, except for failing to give way where entering traffic goes first. A move on the ring that has no fault has none a lap later either.
@@ -135,6 +135,7 @@ say nothing of a step that crashes. They also take these as given, so they're on
 - A driver only chooses a move that has no fault, given the cars that they're shown.
 - In a junction with a spiral, a driver doesn't change lanes while their own leads to the exit that they're making for. Which exit that is, and how they signal, are only tested.
 - Two cars are never in the same place.
+- Nobody joins the ring through a car that stays where it is for that turn, hers or a driver's.
 
 ## What's only tested
 - Reading a description, where each move leads, which marking it breaks, stop lines, and exactly which cars she has to give way to. src/sketch.tests and src/model.tests state those a second time, in an instructor's terms, along with where her signal switches itself off. That model is compared with the program on generated junctions of one to four lanes, with and without spirals, on both sides of the road, for every move from every place, and against a car in every other place.

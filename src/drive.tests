@@ -253,19 +253,19 @@ fn fingerprint(junctions: [Junction], cancels_by_hand: Bool) -> Text {
   codec.hex(sha256.sha256(record))[..16]
 }
 
-// These were taken before the signal could switch itself off, so she cancelled it by hand.
+// A seed has to go on giving the same drive, so these only change along with a rule of the traffic.
 test "a drive keeps its moves, faults and seeded traffic, whoever switches the signal off" {
   set_time_limit(120s)
   by_hand = each(true, false)
-  expect fingerprint(examples.all(), by_hand) == "46380e6eb99c892f"
+  expect fingerprint(examples.all(), by_hand) == "d6aef91d7a06222f"
   expect fingerprint(
     List.filled_by(40, seed => invented_with(u32(seed), has_spiral: false)),
     by_hand,
-  ) == "e293b19bf2d71762"
+  ) == "6aaa51f7a556eea5"
   expect fingerprint(
     List.filled_by(40, seed => invented_with(u32(seed), has_spiral: true)),
     by_hand,
-  ) == "233e790058d29df0"
+  ) == "0db303f82844bb9e"
 }
 
 test "going around a spiral again is never marked, if she takes each new lane" {

@@ -74,6 +74,18 @@ pub fn Scene.is_free(self, place: Place) -> Bool {
   @student.trip.place() != place and @drivers.all(driver => driver.car.trip.place() != place)
 }
 
+// She moves first, so every other car is still where she sees it.
+fn Scene.is_in_her_way(self, next: Trip) -> Bool {
+  not @is_free(next.place()) or @drivers.any(driver => next.came_across(driver.car.trip.place()))
+}
+
+// A car that has moved this turn isn't in a driver's way in, so two can join side by side.
+fn Scene.is_in_drivers_way(self, next: Trip) -> Bool {
+  not @is_free(next.place())
+    or @student.stands_across(next)
+    or @drivers.any(driver => driver.car.stands_across(next))
+}
+
 // Signalling doesn't take a turn.
 pub fn Scene.set_signal(edit self, signal: Signal) {
   claim @is_signalled(old self) and @student.signal == signal and not @has_signal_switched_off
@@ -96,9 +108,12 @@ pub spec fn Scene.is_signalled(self, before: Scene) -> Bool {
 pub fn Scene.after(self, junction: Junction, move: Move) -> Scene? {
   claim (result is none) == (@student.trip.after(junction, move) is none)
 
-  // Her car does just what she asked, unless another is in the way.
+  // Her car does just what she asked, unless another is where she'd end up, or across her way in.
   claim if result is some(scene) and @student.trip.after(junction, move) is some(asked) {
-    is_blocked = any driver in @drivers { driver.car.trip.place() == asked.place() }
+    is_blocked = any driver in @drivers {
+      driver.car.trip.place() == asked.place() or is_across_way_in(asked, driver.car.trip)
+    }
+
     scene.student.trip == (if is_blocked { @student.trip } else { asked })
       and scene.student.is_moving == (scene.student.trip != @student.trip)
   }
@@ -127,7 +142,7 @@ pub fn Scene.after(self, junction: Junction, move: Move) -> Scene? {
 
   next = try @student.trip.after(junction, move)
   var scene = self
-  scene.student.is_moving = @is_free(next.place())
+  scene.student.is_moving = not @is_in_her_way(next)
   if scene.student.is_moving { scene.student.trip = next }
 
   // Any exit does this. If only hers did, the signal would give away where she's going.
@@ -163,12 +178,27 @@ fn Scene.plans(edit self, junction: Junction) -> List<Trip> {
 
 // A driver can move into the place that another has just left, so a queue moves off together.
 fn Scene.move_drivers(edit self, plans: [Trip]) {
+  spec she_crossed_a_car = (old @student).is_moving
+    and any driver in old @drivers { is_across_way_in((old @student).trip, driver.car.trip) }
+
+  claim she_crossed_a_car or not @has_joined_through_a_car()
+
+  // A driver counts as standing exactly when they stay where they are.
+  claim @drivers.size == (old @drivers).size
+  claim every index, driver in @drivers {
+    driver.car.is_moving == (driver.car.trip.place() != (old @drivers)[index].car.trip.place())
+  }
+
   for edit driver in @drivers { driver.car.is_moving = false }
   var has_changed = true
   while has_changed {
+    invariant every index, driver in @drivers {
+      not driver.car.is_moving or driver.car.trip == plans.get(index)
+    }
+
     has_changed = false
     for index, plan in plans {
-      if not @is_free(plan.place()) { continue }
+      if @is_in_drivers_way(plan) { continue }
       @drivers[index].car.trip = plan
       @drivers[index].car.is_moving = true
       has_changed = true

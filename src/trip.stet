@@ -121,6 +121,11 @@ pub fn Trip.is_at_exit(self, junction: Junction) -> Bool {
   @is_on_ring() and @spot() % 2 == 1 and junction.has_exit(@hour())
 }
 
+// Whether the car crossed `place` to get where it is. Joining a lane crosses all those outside it.
+pub fn Trip.came_across(self, place: Place) -> Bool {
+  @along == 0 and @is_on_ring() and place is :ring(spot, lane) and spot == @spot() and lane < @lane
+}
+
 // Whether going on to `next` carries the car past an exit that its lane may or must take.
 pub fn Trip.passes_up_exit(self, junction: Junction, next: Trip) -> Bool {
   @is_at_exit(junction) and @lane < junction.exit_lanes(@hour()) and next.along > @along
