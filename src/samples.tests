@@ -60,6 +60,24 @@ pub fn double_spiral() -> Junction {
     """)
 }
 
+// All the traffic from North and East passes South's entry, on its way to the only exit.
+pub fn gyratory(lanes: Int = 4, south_arrows: Str = "any") -> Junction {
+  described("""
+    name Gyratory
+    drive left
+    lanes {lanes}
+    road 6 South
+      arrows {south_arrows}
+      exit none
+    road 9 West
+      arrows none
+    road 12 North
+      exit none
+    road 3 East
+      exit none
+    """)
+}
+
 // The same junction, but entering traffic goes first at every road, so queues form on the ring.
 pub fn entering_first(take junction: Junction) -> Junction {
   for hour in 0..12 {

@@ -1,6 +1,6 @@
 import ./examples
 import ./judge
-import ./samples { crossroads, entering_first, invented, trip_after }
+import ./samples { crossroads, entering_first, gyratory, invented, trip_after }
 
 fn are_apart(student: Str, drivers: [Str]) -> Bool {
   places = drivers.map(letters => trip_after(crossroads(), letters).place())
@@ -151,4 +151,65 @@ test "in any junction, nobody joins the ring through a car that stays where it i
   check_joining(invented(seed), seed)
   check_joining(entering_first(invented(seed)), seed)
   check_joining(entering_first(examples.all()[7]), seed)
+}
+
+// Whether going ahead would move her on with no fault, found by trying it.
+fn Scene.has_chance(self, junction: Junction) -> Bool {
+  judge.faults(junction, @student, @sightings(), :ahead).is_empty()
+    and @then(junction, :ahead).student.trip != @student.trip
+}
+
+fn wait_for_chance(edit scene: Scene, junction: Junction) {
+  var turns = 0
+  while not scene.has_chance(junction) {
+    expect turns < 50
+    scene = scene.then(junction, :wait)
+    turns += 1
+  }
+}
+
+// She comes up to South's line in busy traffic.
+fn at_line(junction: Junction, seed: Int) -> Scene {
+  var scene = Scene.new(junction, 6, :busy, seed)
+  while not scene.student.trip.is_at_line() { scene = scene.then(junction, :ahead) }
+  scene
+}
+
+test "at Gyratory, she gets a gap within 50 turns, with or without a signal" {
+  set_time_limit(120s)
+  junction = gyratory(lanes: each(4, 3))
+  signal = each(Signal.off, :outward)
+  for seed in 0..200 {
+    var scene = at_line(junction, seed)
+    scene.set_signal(signal)
+    wait_for_chance(edit scene, junction)
+  }
+}
+
+test "at Gyratory, another gap comes within 50 turns of each that she lets go" {
+  junction = gyratory(lanes: each(4, 3))
+  var scene = at_line(junction, 1), turns_without = 0
+  scene.set_signal(each(Signal.all))
+  for _ in 0..500 {
+    turns_without = if scene.has_chance(junction) { 0 } else { turns_without + 1 }
+    expect turns_without <= 50
+    scene = scene.then(junction, :wait)
+  }
+}
+
+test "a driver who's waiting at the line in front of her has gone within 50 turns" {
+  junction = gyratory(south_arrows: "any | any")
+  var seeds_with_queue = List<Int>()
+  for seed in 0..40 {
+    var scene = Scene.new(junction, 6, :busy, seed)
+    for _ in 0..3 { scene = scene.then(junction, :ahead) }
+    is_waiting = scene.sightings().has(Sighting { place: :approach(6, 0, 1), is_moving: false })
+    if not is_waiting or scene.student.trip.place() != :approach(6, 0, 2) { continue }
+
+    seeds_with_queue.push(seed)
+    wait_for_chance(edit scene, junction)
+    expect not scene.places().has(:approach(6, 0, 1))
+  }
+
+  expect seeds_with_queue.has(1)
 }
