@@ -130,6 +130,25 @@ pub fn invented_with(seed: u32, has_spiral: Bool) -> Junction {
   }
 }
 
+// Like Gyratory, it has only one way out, so that streams of traffic pass the ways in.
+pub fn invented_funnel(seed: u32) -> Junction {
+  var rng = random.new(seed)
+  lanes = if rng.chance(0.6) { 4 } else { 1 + rng.below(3) }
+  may = 1 + rng.below(lanes)
+  exit = List.filled_by(lanes, lane => if lane < may { "may" } else { "no" }).join("|")
+  var text = "name Funnel\ndrive left\nlanes {lanes}\nroad 12 Out\nexit {exit}\n"
+  for hour in [2, 4, 6, 8, 10] {
+    if hour != 6 and rng.chance(0.4) { continue }
+    // The last road is too near the exit to reach it from further in.
+    widest = if hour == 10 { min(may + 2, lanes) } else { lanes }
+    arrows = List.filled(if rng.chance(0.6) { 1 } else { 1 + rng.below(widest) }, "any").join("|")
+    text.add("road {hour} Road {hour}\nexit none\narrows {arrows}\n")
+    text.add("priority {["ring", "stop", "entering"][rng.below(3)]}\n")
+  }
+
+  described(text)
+}
+
 fn invented_description(edit rng: random.Rng, may_spiral: Bool) -> Text {
   lanes = 1 + rng.below(4)
   var hours: List<Int> = [1 + rng.below(2)]

@@ -1,6 +1,6 @@
 import ./examples
 import ./judge
-import ./samples { crossroads, entering_first, gyratory, invented, trip_after }
+import ./samples { crossroads, entering_first, gyratory, invented, invented_funnel, trip_after }
 
 fn are_apart(student: Str, drivers: [Str]) -> Bool {
   places = drivers.map(letters => trip_after(crossroads(), letters).place())
@@ -212,4 +212,60 @@ test "a driver who's waiting at the line in front of her has gone within 50 turn
   }
 
   expect seeds_with_queue.has(1)
+}
+
+// Puts her anywhere on this approach, among as many cars as there can be. Most are in a jam that
+// begins at her entry, which is worse than arrivals alone would often make it.
+fn crowded(junction: Junction, entry: Hour, edit rng: random.Rng) -> Scene {
+  start = Trip.start(entry, rng.below(junction.entry_lanes(entry)))
+  trip = Trip { ..start, along: -1 - rng.below(1 + rng.below(approach_lengths)) }
+  var scene = Scene { student: Car { trip }, traffic: :busy, rng: random.new(rng.below(1 << 32)) }
+  jam_lengths = 4 + rng.below(20)
+  for _ in 0..200 {
+    driver = any_driver(junction, edit rng)
+    past_her = (driver.car.trip.spot() - 2 * entry + 1).floor_mod(24)
+    is_wanted = if driver.car.trip.is_on_ring() { past_her < jam_lengths } else { rng.chance(0.3) }
+    if is_wanted and scene.drivers.size < max_drivers and scene.is_free(driver.car.trip.place()) {
+      scene.drivers.push(driver)
+    }
+  }
+
+  scene
+}
+
+// A driver who has kept to their lane for a while.
+fn any_driver(junction: Junction, edit rng: random.Rng) -> Driver {
+  entries = junction.entries()
+  entry = entries[rng.below(entries.size)]
+  arrows = junction.road(entry).arrows
+  var trip = Trip.start(entry, rng.below(arrows.size))
+  number = rng.choice(arrows[trip.lane]) else panic("each lane has an arrow")
+  for _ in 0..rng.below(24) {
+    if trip.must_leave(junction) { break }
+    trip = trip.after(junction, :ahead) else panic("a car can always go ahead")
+  }
+
+  Driver { car: Car { trip }, exit: junction.exits_from(entry)[number - 1] }
+}
+
+// She lets every chance go, and now and then changes her signal.
+fn check_chances(junction: Junction, seed: u32) {
+  var rng = random.new(seed)
+  for entry in junction.entries() {
+    var scene = crowded(junction, entry, edit rng), turns_without = 0
+    for _ in 0..110 {
+      if rng.chance(0.05) { scene.set_signal(Signal.all[rng.below(3)]) }
+      turns_without = if scene.has_chance(junction) { 0 } else { turns_without + 1 }
+      expect turns_without <= 50
+      scene = scene.then(junction, :wait)
+    }
+  }
+}
+
+test "wherever she stands on any approach, she never goes over 50 turns without a chance" (
+  seed: u32,
+) {
+  set_time_limit(120s)
+  junction = if seed % 3 == 2 { invented(seed) } else { invented_funnel(seed) }
+  check_chances(if seed % 4 == 3 { entering_first(junction) } else { junction }, seed)
 }
