@@ -18,6 +18,7 @@
 12. Once I've driven past my exit in a lane that could take it, I'm not still signalling for it.
 13. The signal that the sidebar shows is the one that other drivers see.
 14. Nobody joins the ring through a standing car.
+15. I never stand on my approach for more than 50 turns without a chance to go on with no fault.
 
 ## Other rules
 - A lap of the ring is 24 lengths, and begins again where she joined it. The count of exits passed starts again with it.
@@ -45,7 +46,9 @@
 - "Your signal has switched itself off." stays in the sidebar until she next takes a turn or signals, so a refused move leaves it there. Trying again from such a moment brings it back.
 - Going ahead in a lane that has to leave takes the exit. That's never a fault against her entry lane's arrows, nor for ending the drive before she could go around again.
 - A drive ends as soon as she leaves the ring, by any exit. Another exit than hers is no fault in itself, but the move is judged like any other.
-- Traffic never puts an exit out of reach, since she can signal and wait for a gap, even on the ring. A steady stream may leave none until she signals.
+- Traffic never puts an exit out of reach, since she can wait for a gap. On the ring, a steady stream may leave none until she signals.
+- Once she has stood on her approach for 20 turns in a row with no chance to go ahead, drivers hold back until she has one, whatever she signals. They stop on the ring one length before her road's exit, at her road's line in the lanes outside hers, and three lengths out on any other road where entering traffic goes first. The sidebar says "A driver waits for you."
+- A chance that she lets go ends the holding back, and the 20 turns start again. So they do each time that she moves up.
 - Other drivers keep the rules that she's judged by. One who misses a lane change goes around, and then makes for the nearest exit.
 - In a junction with a spiral, a driver whose lane leads to the exit that they're making for doesn't change lanes, or signal a change. In a junction with none, a driver who has to give way to a car coming in may move inward to pass it.
 - A driver who signals to leave from an inner lane, and finds a car in the way, carries on around. She isn't marked for having trusted the signal.

@@ -28,6 +28,9 @@ A signal toward the kerb switches itself off when you drive past your exit in a 
 leave there, and the sidebar says so. It does the same at any other exit, since your car doesn't know
 which is yours. That isn't a fault, and you can signal again at once.
 
+You judge the gaps. But if you've stood on your approach for 20 turns in a row without one, at the
+line or in a queue, other drivers hold back until there is one. You never wait more than 50 turns.
+
 On a ring of two or more lanes, the sidebar says which exits your lane leads to on this lap, and
 where it has to leave. In the review, a `!` follows each car that you should have given way to.
 
@@ -134,6 +137,7 @@ say nothing of a step that crashes. They also take these as given, so they're on
 - Changing only her exit changes neither the traffic nor her faults, through any series of moves, signals and tries from the review.
 - A driver only chooses a move that has no fault, given the cars that they're shown.
 - In a junction with a spiral, a driver doesn't change lanes while their own leads to the exit that they're making for. Which exit that is, and how they signal, are only tested.
+- No driver is asked to make her a gap until she has stood on her approach for 20 turns in a row. That she then gets one is only tested.
 - Two cars are never in the same place.
 - Nobody joins the ring through a car that stays where it is for that turn, hers or a driver's.
 
@@ -145,4 +149,5 @@ say nothing of a step that crashes. They also take these as given, so they're on
 - That a drive has the same moves, faults and seeded traffic as it had before the signal could switch itself off, with her cancelling it by hand at those exits. That's in random drives through the eight examples and 80 generated junctions.
 - That she's only offered exits that are in reach at the start.
 - That nothing moves between keys, that she's judged against every car, and that other drivers see every car and react to signals.
+- That she never stands on her approach for more than 50 turns without a chance to go on with no fault. That's from any place and with any signal, in generated junctions and jams.
 - That traffic clears while she stays off the ring, that a signal gets her a gap on it, and that a driver who has been around takes the nearest exit, in generated junctions.

@@ -3,7 +3,7 @@ import ./car { Car, Sighting, Signal }
 import ./judge
 import ./junction { Hour, Junction }
 import ./route
-import ./trip { Move, Place, Trip, along_at_exit, winding }
+import ./trip { Move, Place, Trip, along_at_exit, lap_lengths, winding }
 
 // A driver starts to move out for an exit, and to signal for it, this many lengths before it. The
 // exit before that one is always at least four lengths back.
@@ -17,11 +17,13 @@ pub type Response = gave_way | left_a_gap | trusted_signal
 
 // `others` is every other car but the student's. A driver keeps all the rules that she's judged by,
 // and never waits to change lanes, so two drivers can't end up waiting for each other.
+// `makes_her_a_gap` says that she has been kept waiting on her approach for too long.
 pub fn Driver.decide(
   self,
   junction: Junction,
   others: [Sighting],
   student: Sighting,
+  makes_her_a_gap: Bool = false,
 ) -> (Move, Response?) {
   claim judge.faults(junction, @car, others + [student], result.0).is_empty()
 
@@ -36,6 +38,9 @@ pub fn Driver.decide(
   move = @first_safe(junction, options, others + [student])
   next = @car.trip.after(junction, move) else panic("a driver only considers possible moves")
   if is_asked_for_gap(@car.trip.place(), next.place(), student) { return (:wait, :left_a_gap) }
+  if makes_her_a_gap and would_hold_her_up(junction, @car.trip.place(), next.place(), student) {
+    return (:wait, :gave_way)
+  }
 
   if move is :wait and @first_safe(junction, options, others) is not :wait {
     return (move, :gave_way)
@@ -66,6 +71,24 @@ fn is_asked_for_gap(from: Place, to: Place, student: Sighting) -> Bool {
     (:approach(hour, lane, lengths), :approach(next_hour, next_lane, next_lengths)) => {
       next_hour == hour and next_lengths == lengths and next_lane == lane + offset
     }
+    else => false
+  }
+}
+
+// Whether the move would keep the student, or the driver at the head of her queue, from joining.
+// Cars that are already at her road carry on. They can't be stuck behind those that hold back,
+// since a queue from there all the way around the ring would take 22 cars.
+fn would_hold_her_up(junction: Junction, from: Place, to: Place, student: Sighting) -> Bool {
+  :approach(her_road, her_lane, _) = student.place else return false
+  from != to and match (from, to) {
+    // It would come to her road's exit, where she has to start giving way.
+    (:ring(_, _), :ring(spot, _)) => (spot + 1) % lap_lengths == 2 * her_road
+
+    // It would join beside her, in a lane that she has to cross.
+    (:approach(road, lane, _), :ring(_, _)) => road == her_road and lane < her_lane
+
+    // The ring would have to give way to it, and might back up across her road.
+    (:approach(road, _, 3), _) => road != her_road and junction.gives_priority_to_entering(road)
     else => false
   }
 }

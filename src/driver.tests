@@ -38,6 +38,30 @@ test "a driver just behind her leaves a gap in the lane that she signals toward"
   expect decision(from_south("a", 9), behind) == (:wait, :left_a_gap)
 }
 
+// Whether a driver who has come this far holds back, while she's stuck in South's right lane.
+fn holds_back(entry: Hour, lane: Int, along: Int) -> Bool {
+  driver = Driver { car: Car { trip: Trip { ..Trip.start(entry, lane), along } }, exit: entry }
+  student = Sighting { place: :approach(6, 1, 2), is_moving: false }
+  expect decision(driver, student).0 is not :wait
+  driver.decide(crossroads(), [], student, makes_her_a_gap: true) == (:wait, :gave_way)
+}
+
+test holds_back {
+  // On the ring, South's exit is 10 lengths from North's entry.
+  0, 0, 8  => false
+  0, 0, 9  => true
+  0, 0, 10 => false
+
+  // At her own line, beside her queue and at the head of it.
+  6, 0, -1 => true
+  6, 1, -1 => false
+
+  // Entering traffic goes first at North, and not at West.
+  0, 0, -3 => true
+  0, 0, -2 => false
+  9, 0, -3 => false
+}
+
 test "a driver who can't change lanes in time goes around again" {
   last_chance = from_south("iaaa a aaaa aaaaaa aa", 3)
   expect decision(last_chance, student_at(10, 0, :off)) == (:outward, none)

@@ -139,6 +139,7 @@ pub fn invented_funnel(seed: u32) -> Junction {
   var text = "name Funnel\ndrive left\nlanes {lanes}\nroad 12 Out\nexit {exit}\n"
   for hour in [2, 4, 6, 8, 10] {
     if hour != 6 and rng.chance(0.4) { continue }
+
     // The last road is too near the exit to reach it from further in.
     widest = if hour == 10 { min(may + 2, lanes) } else { lanes }
     arrows = List.filled(if rng.chance(0.6) { 1 } else { 1 + rng.below(widest) }, "any").join("|")

@@ -3,14 +3,19 @@
 import random
 import ./car { Car, Sighting, Signal }
 import ./driver { Driver, Response }
+import ./judge
 import ./junction { Hour, Junction, approach_lengths }
 import ./trip { Move, Place, Trip }
 
-// Where entering traffic goes first, a ring can lock solid, but that takes a car at all 24 spots.
+// Where entering traffic goes first, a ring can lock solid, but that takes a car at all 24 spots,
+// or at 22 while drivers hold back for her.
 const max_drivers = 20
 
 // The other drivers get this many turns before a drive, so that they're spread around the junction.
 const warm_up_turns = 30
+
+// Once she has been stuck on her approach for this many turns, drivers hold back to make her a gap.
+const turns_to_find_a_gap = 20
 
 // The chance that a car arrives in a turn, at a junction with one lane.
 pub table Traffic | arrival_percent: Int {
@@ -26,6 +31,8 @@ pub type Scene {
   pub readonly responses: List<Response> = [],
   // Whether her signal switched itself off in that turn, and she hasn't signalled since.
   pub readonly has_signal_switched_off: Bool = false,
+  // How many turns in a row she has stood on her approach, with no chance to go on.
+  turns_stuck: Size = 0,
   traffic: Traffic,
   rng: random.Rng,
 }
@@ -63,6 +70,9 @@ spec fn Scene.has_joined_through_a_car(self) -> Bool {
 
 // The student starts in the kerb lane, at the far end of her road.
 pub fn Scene.new(junction: Junction, entry: Hour, traffic: Traffic, seed: Int) -> Scene {
+  // The warm-up doesn't count as her waiting.
+  claim result.turns_stuck == 0
+
   var scene = Scene { student: Car { trip: Trip.start(entry, 0) }, traffic, rng: random.new(seed) }
   for _ in 0..warm_up_turns { scene.give_drivers_a_turn(junction) }
   scene
@@ -77,6 +87,13 @@ pub fn Scene.is_free(self, place: Place) -> Bool {
 // She moves first, so every other car is still where she sees it.
 fn Scene.is_in_her_way(self, next: Trip) -> Bool {
   not @is_free(next.place()) or @drivers.any(driver => next.came_across(driver.car.trip.place()))
+}
+
+// Whether she's on her approach, and going ahead would be blocked or marked.
+fn Scene.is_stuck(self, junction: Junction) -> Bool {
+  if @student.trip.along >= 0 { return false }
+  next = @student.trip.after(junction, :ahead) else panic("an approach leads on")
+  @is_in_her_way(next) or not judge.faults(junction, @student, @sightings(), :ahead).is_empty()
 }
 
 // A car that has moved this turn isn't in a driver's way in, so two can join side by side.
@@ -99,6 +116,7 @@ pub spec fn Scene.is_signalled(self, before: Scene) -> Bool {
   @student == Car { ..before.student, signal: @student.signal }
     and identical(@drivers, before.drivers)
     and identical(@responses, before.responses)
+    and @turns_stuck == before.turns_stuck
     and @traffic == before.traffic
     and identical(@rng, before.rng)
 }
@@ -137,13 +155,24 @@ pub fn Scene.after(self, junction: Junction, move: Move) -> Scene? {
 
   // The other drivers are shown the signal that she's left with, and never the one that went off.
   claim if result is some(scene) {
-    every Driver.decide(_, _, _, seen) returned _ { seen == scene.student.seen() }
+    every Driver.decide(_, _, _, seen, _) returned _ { seen == scene.student.seen() }
+  }
+
+  // Nobody is asked to make her a gap until she has stood on her approach for 20 turns in a row.
+  claim if result is some(scene) {
+    stood = scene.student.trip == @student.trip and @student.trip.along < 0
+    (scene.turns_stuck == 0 or (stood and scene.turns_stuck == @turns_stuck + 1))
+      and every Driver.decide(_, _, _, _, is_asked) returned _ {
+        not is_asked or (stood and @turns_stuck >= 20)
+      }
   }
 
   next = try @student.trip.after(junction, move)
   var scene = self
   scene.student.is_moving = not @is_in_her_way(next)
   if scene.student.is_moving { scene.student.trip = next }
+  is_still_stuck = not scene.student.is_moving and @is_stuck(junction)
+  scene.turns_stuck = if is_still_stuck { @turns_stuck + 1 } else { 0 }
 
   // Any exit does this. If only hers did, the signal would give away where she's going.
   switches_off =
@@ -165,10 +194,11 @@ fn Scene.give_drivers_a_turn(edit self, junction: Junction) {
 fn Scene.plans(edit self, junction: Junction) -> List<Trip> {
   @responses.clear()
   sightings = @sightings()
+  makes_her_a_gap = @turns_stuck > turns_to_find_a_gap
   var plans = List<Trip>()
   for index, driver in @drivers {
     others = sightings[..index] + sightings[index + 1..]
-    (move, response) = driver.decide(junction, others, @student.seen())
+    (move, response) = driver.decide(junction, others, @student.seen(), makes_her_a_gap)
     if response is some(noticed) { @responses.push_unique(noticed) }
     plans.push(driver.car.trip.after(junction, move) else panic("a driver's move is possible"))
   }

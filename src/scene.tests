@@ -1,5 +1,5 @@
 import ./examples
-import ./judge
+import ./junction { Priority }
 import ./samples { crossroads, entering_first, gyratory, invented, invented_funnel, trip_after }
 
 fn are_apart(student: Str, drivers: [Str]) -> Bool {
@@ -159,10 +159,10 @@ fn Scene.has_chance(self, junction: Junction) -> Bool {
     and @then(junction, :ahead).student.trip != @student.trip
 }
 
-fn wait_for_chance(edit scene: Scene, junction: Junction) {
+fn wait_for_chance(edit scene: Scene, junction: Junction, most_turns: Int = 50) {
   var turns = 0
   while not scene.has_chance(junction) {
-    expect turns < 50
+    expect turns < most_turns
     scene = scene.then(junction, :wait)
     turns += 1
   }
@@ -194,6 +194,16 @@ test "at Gyratory, another gap comes within 50 turns of each that she lets go" {
     turns_without = if scene.has_chance(junction) { 0 } else { turns_without + 1 }
     expect turns_without <= 50
     scene = scene.then(junction, :wait)
+  }
+}
+
+test "the stream only stops for her after 20 turns with no gap, and moves on if she lets it go" {
+  var scene = at_line(gyratory(), 1)
+  for turn in 1..=25 {
+    scene = scene.then(gyratory(), :wait)
+    has_stopped = scene.sightings().any(seen => seen.place is :ring(_, _) and not seen.is_moving)
+    expect has_stopped == (turn is 22 | 23) and scene.responses.has(:gave_way) == has_stopped
+    expect scene.has_chance(gyratory()) == (turn == 23)
   }
 }
 
@@ -268,4 +278,18 @@ test "wherever she stands on any approach, she never goes over 50 turns without 
   set_time_limit(120s)
   junction = if seed % 3 == 2 { invented(seed) } else { invented_funnel(seed) }
   check_chances(if seed % 4 == 3 { entering_first(junction) } else { junction }, seed)
+}
+
+test "even from the worst of a jam, holding back makes her a gap in the 30 turns that are left" (
+  seed: u32,
+) {
+  junction = entering_first(if seed % 2 == 0 { invented(seed) } else { invented_funnel(seed) })
+  var rng = random.new(seed)
+  for entry in junction.entries() {
+    var hers = copy junction
+    if edit hers.roads[entry] is some(road) { road.priority = Priority.all[rng.below(3)] }
+    var scene = crowded(hers, entry, edit rng)
+    scene.turns_stuck = 20
+    wait_for_chance(edit scene, hers, most_turns: 30)
+  }
 }
