@@ -659,10 +659,16 @@ fn Sitting.drive(self) -> read Drive { @app.drive else panic("there's no drive")
 fn Sitting.places(self) -> List<Place> { @drive().scene.sightings().map(seen => seen.place) }
 
 // Adds a car that has come this far from her own road, so 0 is level with her entry.
-fn Sitting.add_car(edit self, lane: Int, along: Int, is_moving: Bool = true) {
+fn Sitting.add_car(
+  edit self,
+  lane: Int,
+  along: Int,
+  signal: Signal = :off,
+  is_moving: Bool = true,
+) {
   edit hers = @app.drive else panic("there's no drive")
   trip = Trip { ..Trip.start(hers.trip().entry, lane), along }
-  drive.add_car(edit hers, Car { trip, is_moving })
+  drive.add_car(edit hers, Car { trip, signal, is_moving })
 }
 
 const in_the_way = "A car is in the way, so you stay."
@@ -717,4 +723,19 @@ test "in the seeded traffic where they were found, nobody joins through a car" {
   standing = Sitting.new("vvv t \r ^^^^^ vvvv", seed: 0)
   expect standing.drive().trip().place() == :ring(13, 0)
   expect standing.places().has(:approach(6, 1, 1)) and not standing.places().has(:ring(13, 1))
+}
+
+// The words in the help's box, joined up where they were wrapped.
+fn help_text(frame: tui.Frame) -> Text {
+  rows = frame.text().lines().filter_map(line => line.cut_text("│").1?.cut_text("│").0)
+  rows.join(" ").words().list().join(" ")
+}
+
+test "she's marked for trusting a signal from a lane that may not leave, and the help says why" {
+  var sitting = Sitting.new("v ff tt \r >^^^")
+  sitting.add_car(1, 22, signal: :outward)
+  expect sitting.places() == [:ring(23, 1)]
+  expect sidebar(sitting.press("^")).contains("You didn't give way to a car on the ring.")
+  expect help_text(sitting.press("?>"))
+    .contains("A signal to leave counts only if that car's lane may take the exit")
 }
