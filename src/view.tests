@@ -1,5 +1,6 @@
 import random
 import extra/tui
+import ./app { HelpPage }
 import ./car { Car, Sighting, Signal }
 import ./drive { Drive }
 import ./examples
@@ -738,4 +739,12 @@ test "she's marked for trusting a signal from a lane that may not leave, and the
   expect sidebar(sitting.press("^")).contains("You didn't give way to a car on the ring.")
   expect help_text(sitting.press("?>"))
     .contains("A signal to leave counts only if that car's lane may take the exit")
+}
+
+test "every word of every page of the help is on a small screen" {
+  page = each(HelpPage.all)
+  var sitting = Sitting.new(each("", "\r"))
+  shown = help_text(sitting.press("?" + ">".repeat(Int(page))))
+  for paragraph in help_view.paragraphs(page) { expect shown.contains(paragraph) }
+  expect shown.ends_with("←→ page Esc close")
 }
