@@ -31,7 +31,7 @@
 - While her exit is out of reach on this lap, she's warned if her lane has to leave anywhere before her next chance at it.
 - If she crosses a solid line into a lane that has no lawful way out, she's told so, and pointed to the review.
 - She's only offered exits that she can take on her first lap.
-- The gaps that she has to leave are those on the help screen. Another car's signal counts only if its lane may take that exit, and a car in a lane that has to leave needs none.
+- The gaps that she has to leave are those on the help screen.
 - Giving way follows the lanes through a spiral. When she joins or changes lanes, a car counts if its lane is about to become one that she joins, crosses or moves into, at the same distances as anywhere else.
 - Where entering traffic goes first, the ring gives way from the middle of the road's mouth, to a car within two lengths of the ring that will join or cross the lane that she's moving into.
 - Leaving from an inner lane gives way to a car further out that's level with her, or moving up one length behind, unless it shows that it will leave too.

@@ -17,8 +17,10 @@ const rules = [
     + "switches itself off when you drive past your exit, or any other, in a lane that may or must "
     + "leave there.",
   "Joining: give way to a car in front of you or up to two lengths back, in the "
-    + "lanes that you join or cross, unless it signals to leave at your road. At a stop "
+    + "lanes that you join or cross, unless it signals to leave at your road's exit. At a stop "
     + "line, wait a turn first. A white line across the ring makes the ring give way.",
+  "A signal to leave counts only if that car's lane may take the exit. "
+    + "A car in a lane that has to leave needs none.",
   "Changing lanes: give way to a car that's just ahead, beside you, or moving up one "
     + "length behind, unless it's turning off away from you. Signal, and a driver behind leaves "
     + "a gap. Where your lane ends, don't cross a car's way out.",
