@@ -748,3 +748,42 @@ test "every word of every page of the help is on a small screen" {
   for paragraph in help_view.paragraphs(page) { expect shown.contains(paragraph) }
   expect shown.ends_with("←→ page Esc close")
 }
+
+const back_to_drive = "b back to your drive"
+
+test "with no drive, b isn't offered and does nothing" {
+  var sitting = Sitting.new("v")
+  before = sitting.press("").text()
+  expect not before.contains(back_to_drive) and sitting.press("b").text() == before
+}
+
+test "one Esc too many doesn't lose the drive or its review" {
+  var sitting = Sitting.new("tt ee \r ^^^^^^^^^ a^")
+  before = sitting.press("")
+  expect sidebar(before).contains("{switched_off} Exit 1 is out of reach on this lap.")
+
+  first_screen = sitting.press("r \x1b \x1b").text()
+  expect first_screen.contains("Once More Around") and first_screen.contains(back_to_drive)
+  expect sitting.press("v s b").runs() == before.runs()
+  expect sidebar(sitting.press("r")).contains("Turn 10: exit lost on lap 1")
+}
+
+test "a finished drive is kept too, until she starts another with its choices" {
+  var sitting = Sitting.new("tt ee \r")
+  start = sitting.press("").text()
+  ending = sitting.press("^^^^^^^^^ e").text()
+  expect ending.contains("You reached your exit.") and sitting.press("\x1b v b").text() == ending
+  expect sitting.press("n").text() == start and sitting.press("\x1b b").text() == start
+}
+
+test "Enter starts another drive, which is then the one that's kept" {
+  var sitting = Sitting.new("\r ^^ \x1b v \r")
+  start = sitting.press("").text()
+  expect start.contains("Weir Road") and sitting.press("\x1b ^ b").text() == start
+}
+
+test "b puts back the side of her own junction, and another keeps the side that she gave it" {
+  screen = screen_after("\r \x1b s v s b \x1b")
+  expect screen.contains("Church Street") and screen.contains("Drive on the left")
+  expect screen_after("\r \x1b s v s b \x1b v").contains("Drive on the right")
+}
