@@ -9,19 +9,21 @@ import ./trip { Move }
 
 pub type HelpPage = picture | rules | spirals
 
-pub data App {
-  setup: Setup,
+pub type App {
+  pub setup: Setup,
   // The traffic of the next drive comes from this.
   seed: Int,
   // None on the first screen.
-  drive: Drive? = none,
+  pub readonly drive: Drive? = none,
   // While there's a review, it's shown in place of the drive.
-  review: Review? = none,
+  pub review: Review? = none,
   // The last key's move, if it had no road to go to.
-  refused: Move? = none,
+  pub readonly refused: Move? = none,
   // None while the help is closed.
-  help: HelpPage? = none,
+  pub help: HelpPage? = none,
 }
+  // Once she has started a drive, she always has one.
+  claim every method { old @drive is none or @drive is not none }
 
 pub fn App.new(take junctions: List<Junction>, seed: u32) -> App {
   App { setup: Setup.new(junctions), seed }
@@ -31,6 +33,12 @@ pub fn App.start_drive(edit self) {
   @drive = Drive.new(@setup.junction(), @setup.entry, @setup.exit, @setup.traffic, @seed)
   @seed += 1
   @refused = none
+}
+
+pub fn App.go_to_first_screen(edit self) {
+  claim identical(@drive, old @drive) and @refused == old @refused
+
+  @drive = none
 }
 
 pub fn App.play(edit self, move: Move) {

@@ -1,7 +1,13 @@
 import random
+import ./car { Car }
 import ./samples { crossroads, invented, moves }
 
 fn App.driving(self) -> read Drive { @drive else panic("there's no drive") }
+
+pub fn add_car(edit app: App, car: Car) {
+  edit hers = app.drive else panic("there's no drive")
+  drive.add_car(edit hers, car)
+}
 
 test "trying again gives her the moment on the screen, with its signal and its traffic" {
   var app = App.new([crossroads()], 1)

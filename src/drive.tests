@@ -14,8 +14,6 @@ fn driven(junction: Junction, exit: Hour, letters: Str) -> Drive {
   drive
 }
 
-pub fn stand_car_ahead(edit drive: Drive) { scene.block_her_way(edit drive.scene, drive.junction) }
-
 pub fn add_car(edit drive: Drive, car: Car) { scene.add_car(edit drive.scene, car) }
 
 test "a drive ends when she leaves, at her exit or another" {

@@ -48,7 +48,7 @@ pub fn show(drive: Drive, refused: Move?) {
 }
 
 pub fn handle_keys(edit app: App, is_over: Bool) {
-  if ui.is_pressed(:escape) { app.drive = none }
+  if ui.is_pressed(:escape) { app.go_to_first_screen() }
   if ui.is_pressed(:char('r')) { app.open_review() }
   if is_over {
     if ui.is_pressed(:char('n')) { app.start_drive() }

@@ -21,12 +21,6 @@ fn scene_with(student: Str, drivers: [Str]) -> Scene {
   }
 }
 
-// Stands a car in the next place in her lane.
-pub fn block_her_way(edit scene: Scene, junction: Junction) {
-  trip = scene.student.trip.after(junction, :ahead) else panic("she can always go ahead")
-  add_car(edit scene, Car { trip, is_moving: false })
-}
-
 // Adds a driver who's making for the road that they came in by.
 pub fn add_car(edit scene: Scene, car: Car) {
   scene.drivers.push(Driver { car, exit: car.trip.entry })

@@ -624,15 +624,9 @@ test "steering out of a lane that has to leave switches her signal off, and leav
 }
 
 test "her signal stays on when a car is in the way" {
-  var app = App.new(examples.all(), 1), session = ui.Session.new((80, 24))
-  session.send_keys(typed(at_pond_lane + "a"), uses_alt: false)
-  _ = render(edit session, edit app)
-  edit blocked = app.drive else panic("she's driving")
-  drive.stand_car_ahead(edit blocked)
-
-  session.send_keys(typed("^"))
-  expect sidebar(render(edit session, edit app))
-    .contains("Signal left A car is in the way, so you stay.")
+  var sitting = Sitting.new(at_pond_lane + "a")
+  sitting.add_car(0, 5, is_moving: false)
+  expect sidebar(sitting.press("^")).contains("Signal left A car is in the way, so you stay.")
 }
 
 test "a long road name doesn't cut the sentence on her signal short" {
@@ -667,9 +661,8 @@ fn Sitting.add_car(
   signal: Signal = :off,
   is_moving: Bool = true,
 ) {
-  edit hers = @app.drive else panic("there's no drive")
-  trip = Trip { ..Trip.start(hers.trip().entry, lane), along }
-  drive.add_car(edit hers, Car { trip, signal, is_moving })
+  trip = Trip { ..Trip.start(@drive().trip().entry, lane), along }
+  app.add_car(edit @app, Car { trip, signal, is_moving })
 }
 
 const in_the_way = "A car is in the way, so you stay."
@@ -786,4 +779,23 @@ test "b puts back the side of her own junction, and another keeps the side that 
   screen = screen_after("\r \x1b s v s b \x1b")
   expect screen.contains("Church Street") and screen.contains("Drive on the left")
   expect screen_after("\r \x1b s v s b \x1b v").contains("Drive on the right")
+}
+
+fn any_keys(edit rng: random.Rng, keys: Str, most: Int) -> Text {
+  List.filled_by(rng.below(most + 1), _ => "{Char(keys[rng.below(keys.size)])}").join("")
+}
+
+test "whatever she does on the first screen, b brings back her drive and its choices" (seed: u32) {
+  var rng = random.new(seed)
+  choosing = any_keys(edit rng, "vvv^fest", 10)
+  driving = "\r" + any_keys(edit rng, "^^^^^v<>ade", 20)
+  var stayed = Sitting.new(choosing + driving, seed), left = Sitting.new(choosing, seed)
+  choices = sidebar(left.press(""))
+  _ = left.press(driving + "\x1b" + any_keys(edit rng, "v^fest<>adrn\x1b", 10))
+  expect left.press("b").runs() == stayed.press("").runs()
+  expect sidebar(left.press("\x1b")) == choices
+
+  // The traffic to come, the next drive and the review are as if she had never been away.
+  _ = left.press("b")
+  for keys in ["^v^", "n", "r"] { expect left.press(keys).text() == stayed.press(keys).text() }
 }
