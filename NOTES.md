@@ -19,6 +19,7 @@
 13. The signal that the sidebar shows is the one that other drivers see.
 14. Nobody joins the ring through a standing car.
 15. I never stand on my approach for more than 50 turns without a chance to go on with no fault.
+16. Going back to the first screen never loses my drive.
 
 ## Other rules
 - A lap of the ring is 24 lengths, and begins again where she joined it. The count of exits passed starts again with it.
@@ -55,4 +56,4 @@
 - On a move that didn't give way, the review picks out every car that she should have given way to, even without colour.
 - Trying again from the review forgets the later turns and their faults. The same moves then meet the same traffic.
 - The sentence on her signal, the notice, her faults and why she didn't move come before the list of markings. On a small screen, it's the list and the remarks on other drivers that are cut short, and where her lane leads is the last of those to go.
-- Swapping the side of the road mirrors the junction, for this run only. Nothing is saved.
+- Swapping the side of the road mirrors the junction, for this run only. Going back to her drive puts back that junction's side, and leaves the others' as she set them. Nothing is saved.

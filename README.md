@@ -12,6 +12,8 @@ Build it with `stet build`. It needs a UTF-8 terminal of at least 80 by 24, and 
     tmp/main --seed 7                       # the same traffic each time
 
 The first screen chooses the junction, the entry, the exit, the side of the road and the traffic.
+Your drive is kept, finished or not, until you start another or quit. From the first screen, b takes
+you back to it just as you left it, and puts those choices back to that drive's.
 
 | Key | While driving |
 |-|-|
@@ -22,7 +24,7 @@ The first screen chooses the junction, the entry, the exit, the side of the road
 | e | Take the exit that you're at. From the outer lane, steering toward it does too |
 | r | Review. There ↑ ↓ choose a topic, ← → step, Space replays and t tries again |
 | ? | The legend, the rules and spirals. ← → turn its pages |
-| Esc, q | Back, and quit |
+| Esc, q | Back to the first screen, which keeps your drive, and quit |
 
 A signal toward the kerb switches itself off when you drive past your exit in a lane that may or must
 leave there, and the sidebar says so. It does the same at any other exit, since your car doesn't know
@@ -132,6 +134,9 @@ say nothing of a step that crashes. They also take these as given, so they're on
 - When a move takes her past her exit from a lane that could take it, she isn't left signalling toward the kerb.
 - Other drivers take their turn only after she has moved and any signal has switched itself off. That they see the signal that the sidebar shows is only tested.
 - "Your signal has switched itself off." is due exactly from a turn that switches it off until her next turn or signal.
+
+**Keeping her drive**
+- Once she has started a drive, she always has one. Going to the first screen and coming back change nothing in it. That the keys in between don't either, and that its choices come back, is only tested.
 
 **Other drivers**
 - Changing only her exit changes neither the traffic nor her faults, through any series of moves, signals and tries from the review.

@@ -4,7 +4,7 @@ part app_proofs
 import ./drive { Drive }
 import ./junction { Junction, Side }
 import ./review { Review }
-import ./setup { Setup }
+import ./setup { Choices, Setup }
 import ./trip { Move }
 
 pub type HelpPage = picture | rules | spirals
@@ -13,8 +13,10 @@ pub type App {
   pub setup: Setup,
   // The traffic of the next drive comes from this.
   seed: Int,
-  // None on the first screen.
+  // None until she starts her first.
   pub readonly drive: Drive? = none,
+  // While she has left the drive for the first screen, the choices that it was started with.
+  kept_choices: Choices? = none,
   // While there's a review, it's shown in place of the drive.
   pub review: Review? = none,
   // The last key's move, if it had no road to go to.
@@ -31,14 +33,23 @@ pub fn App.new(take junctions: List<Junction>, seed: u32) -> App {
 
 pub fn App.start_drive(edit self) {
   @drive = Drive.new(@setup.junction(), @setup.entry, @setup.exit, @setup.traffic, @seed)
+  @kept_choices = none
   @seed += 1
   @refused = none
 }
 
+pub fn App.is_away_from_drive(self) -> Bool { @kept_choices is not none }
+
 pub fn App.go_to_first_screen(edit self) {
   claim identical(@drive, old @drive) and @refused == old @refused
 
-  @drive = none
+  @kept_choices = @setup.choices()
+}
+
+pub fn App.return_to_drive(edit self) {
+  claim identical(@drive, old @drive) and @refused == old @refused and not @is_away_from_drive()
+
+  if @kept_choices.take() is some(choices) { @setup.restore(choices) }
 }
 
 pub fn App.play(edit self, move: Move) {

@@ -1,5 +1,5 @@
 // What's chosen before a drive: the junction, the way in, the exit to take and the traffic.
-import ./junction { Hour, Junction }
+import ./junction { Hour, Junction, Side }
 import ./route
 import ./scene { Traffic }
 import ./trip { Trip }
@@ -11,6 +11,9 @@ pub type Setup {
   pub readonly exit: Hour,
   pub readonly traffic: Traffic = :light,
 }
+
+// All that the first screen shows as chosen.
+pub type Choices { selected: Size, side: Side, entry: Hour, exit: Hour, traffic: Traffic }
 
 pub fn Setup.new(take junctions: List<Junction>) -> Setup {
   require not junctions.is_empty()
@@ -39,6 +42,27 @@ pub fn Setup.next_traffic(edit self) {
 
 // Turns the junction into its mirror image, for driving on the other side.
 pub fn Setup.swap_side(edit self) { @junctions[@selected].side = @junction().side.opposite() }
+
+pub fn Setup.choices(self) -> Choices {
+  Choices {
+    selected: @selected,
+    side: @junction().side,
+    entry: @entry,
+    exit: @exit,
+    traffic: @traffic,
+  }
+}
+
+// Any other junction keeps the side that she gave it.
+pub fn Setup.restore(edit self, choices: Choices) {
+  claim @choices() == choices
+
+  @selected = choices.selected
+  @junctions[@selected].side = choices.side
+  @entry = choices.entry
+  @exit = choices.exit
+  @traffic = choices.traffic
+}
 
 // She's only asked for an exit that she can take on her first lap.
 fn Setup.exits(self) -> List<Hour> {

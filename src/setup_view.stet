@@ -9,8 +9,16 @@ import ./words
 
 const keys = [("↑↓", "junction"), ("Enter", "drive"), ("?", "help"), ("q", "quit")]
 
+const keys_with_drive = [
+  ("↑↓", "junction"),
+  ("Enter", "drive"),
+  ("b", "back to your drive"),
+  ("?", "help"),
+  ("q", "quit"),
+]
+
 pub fn show(edit app: App) {
-  layout.screen(keys, () => {
+  layout.screen(if app.is_away_from_drive() { keys_with_drive[..] } else { keys[..] }, () => {
     preview(app.setup)
     layout.sidebar(() => {
       ui.label("Once More Around", style: layout.heading)
@@ -24,6 +32,7 @@ pub fn show(edit app: App) {
   })
 
   if ui.is_pressed(:enter) { app.start_drive() }
+  if ui.is_pressed(:char('b')) { app.return_to_drive() }
 }
 
 fn preview(setup: Setup) {

@@ -10,7 +10,7 @@ pub fn show(edit app: App) {
   if edit app.review is some(review) {
     review_view.show(edit review)
     review_view.handle_keys(edit app)
-  } else if app.drive is some(drive) {
+  } else if app.drive is some(drive) and not app.is_away_from_drive() {
     drive_view.show(drive, app.refused)
     is_over = drive.is_over()
     drive_view.handle_keys(edit app, is_over)

@@ -15,6 +15,8 @@ fn main() {
   player.press("", "Going once more around is safe.")
   player.press(up.repeat(23) + "e", "You reached your exit.")
   player.press("r", "This was the place to leave.")
+  player.press("\x1b\x1b", "b back to your drive")
+  player.press("b", "You reached your exit.")
   player.quit()
   if not exec.wait_for_end(child) is :exited(0) { panic("it didn't end cleanly") }
 }
