@@ -49,7 +49,7 @@
 - A drive ends as soon as she leaves the ring, by any exit. Another exit than hers is no fault in itself, but the move is judged like any other.
 - Traffic never puts an exit out of reach, since she can wait for a gap. On the ring, a steady stream may leave none until she signals.
 - Once she has stood on her approach for 20 turns in a row with no chance to go ahead, drivers hold back until she has one, whatever she signals. They stop on the ring one length before her road's exit, at her road's line in the lanes outside hers, and three lengths out on any other road where entering traffic goes first. The sidebar says "A driver waits for you."
-- A chance that she lets go ends the holding back, and the 20 turns start again. So they do each time that she moves up.
+- A chance that she lets go ends the holding back, and the count of 20 turns starts again. It also starts again each time that she moves up.
 - Other drivers keep the rules that she's judged by. One who misses a lane change goes around, and then makes for the nearest exit.
 - In a junction with a spiral, a driver whose lane leads to the exit that they're making for doesn't change lanes, or signal a change. In a junction with none, a driver who has to give way to a car coming in may move inward to pass it.
 - A driver who signals to leave from an inner lane, and finds a car in the way, carries on around. She isn't marked for having trusted the signal.

@@ -31,7 +31,8 @@ leave there, and the sidebar says so. It does the same at any other exit, since 
 which is yours. That isn't a fault, and you can signal again at once.
 
 You judge the gaps. But if you've stood on your approach for 20 turns in a row without one, at the
-line or in a queue, other drivers hold back until there is one. You never wait more than 50 turns.
+line or in a queue, other drivers hold back until there is one. A chance to go on always comes
+within 50 turns, and so does another if you let it go.
 
 On a ring of two or more lanes, the sidebar says which exits your lane leads to on this lap, and
 where it has to leave. In the review, a `!` follows each car that you should have given way to.
@@ -151,7 +152,8 @@ say nothing of a step that crashes. They also take these as given, so they're on
 - The keys, the picture, the replay's timer and all that the screens say. In generated junctions at 80 by 24, the sidebar is checked against the drive's count, signal, outlook and faults, and the signs that it gives on the ring, and where it says that her lane leads, against src/sketch.tests.
 - Where a replay starts, and the earlier change of lane that it names.
 - The advice once her exit is out of reach: whether her lane has to leave first, and whether any other exit is left.
-- That a drive has the same moves, faults and seeded traffic as it had before the signal could switch itself off, with her cancelling it by hand at those exits. That's in random drives through the eight examples and 80 generated junctions.
+- That the help agrees with the marking on which cars count as leaving, when she joins or leaves, and that every page of it is whole at 80 by 24.
+- That a seed goes on giving the same moves, faults and traffic, whether her signal switches itself off or she cancels it by hand at those exits. That's in random drives through the eight examples and 80 generated junctions.
 - That she's only offered exits that are in reach at the start.
 - That nothing moves between keys, that she's judged against every car, and that other drivers see every car and react to signals.
 - That she never stands on her approach for more than 50 turns without a chance to go on with no fault. That's from any place and with any signal, in generated junctions and jams.
