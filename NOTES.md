@@ -1,8 +1,5 @@
 # Notes
 
-## Open questions
-- **Should a standing car block a way out, as it does a way in?** A car that leaves from an inner lane can still pass through one that stands level with it further out. She's marked for that unless the car shows that it will leave too, and other drivers only do it then. Blocking it would change seeded traffic, which the owner has only allowed for joining.
-
 ## Rules that must always hold
 1. The third exit is the third way out that I come to after my entry. A road that only leads in isn't counted, and my own road comes last.
 2. I'm told that my exit is out of reach on this lap exactly when the markings leave me no way to it.
@@ -18,7 +15,7 @@
 12. Once I've driven past my exit in a lane that could take it, I'm not still signalling for it.
 13. The signal that the sidebar shows is the one that other drivers see.
 14. Nobody joins the ring through a standing car.
-15. I never stand on my approach for more than 50 turns without a chance to go on with no fault.
+15. I never stand on my approach for more than 50 turns without a chance to go ahead with no fault.
 16. Going back to the first screen never loses my drive.
 
 ## Other rules
@@ -35,7 +32,7 @@
 - The gaps that she has to leave are those on the help screen.
 - Giving way follows the lanes through a spiral. When she joins or changes lanes, a car counts if its lane is about to become one that she joins, crosses or moves into, at the same distances as anywhere else.
 - Where entering traffic goes first, the ring gives way from the middle of the road's mouth, to a car within two lengths of the ring that will join or cross the lane that she's moving into.
-- Leaving from an inner lane gives way to a car further out that's level with her, or moving up one length behind, unless it shows that it will leave too.
+- Leaving from an inner lane gives way to a car further out that's level with her, or moving up one length behind, unless it shows that it will leave too. Such a car doesn't block her way out, and cutting across it is marked.
 - Steering out of a lane at the place where it has to leave gives way to a car that's level with her in any further lane that may leave there, whether it signals or not.
 - If two cars make for the same free place from either side, it goes to the one that moves first. She always moves before the other drivers.
 - A move that breaks a rule is made, and marked. If a car is in the way, she stays where she is, the turn passes, and the attempt is still judged.
@@ -47,7 +44,7 @@
 - "Your signal has switched itself off." stays in the sidebar until she next takes a turn or signals, so a refused move leaves it there. Trying again from such a moment brings it back.
 - Going ahead in a lane that has to leave takes the exit. That's never a fault against her entry lane's arrows, nor for ending the drive before she could go around again.
 - A drive ends as soon as she leaves the ring, by any exit. Another exit than hers is no fault in itself, but the move is judged like any other.
-- Traffic never puts an exit out of reach, since she can wait for a gap. On the ring, a steady stream may leave none until she signals.
+- Only the markings put an exit out of reach, and never traffic, even when it leaves her no gap to change lanes. On the ring, a steady stream may leave none until she signals.
 - Once she has stood on her approach for 20 turns in a row with no chance to go ahead, drivers hold back until she has one, whatever she signals. They stop on the ring one length before her road's exit, at her road's line in the lanes outside hers, and three lengths out on any other road where entering traffic goes first. The sidebar says "A driver waits for you."
 - A chance that she lets go ends the holding back, and the count of 20 turns starts again. It also starts again each time that she moves up.
 - Other drivers keep the rules that she's judged by. One who misses a lane change goes around, and then makes for the nearest exit.

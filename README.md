@@ -31,8 +31,10 @@ leave there, and the sidebar says so. It does the same at any other exit, since 
 which is yours. That isn't a fault, and you can signal again at once.
 
 You judge the gaps. But if you've stood on your approach for 20 turns in a row without one, at the
-line or in a queue, other drivers hold back until there is one. A chance to go on always comes
-within 50 turns, and so does another if you let it go.
+line or in a queue, other drivers hold back until there is one. A chance to go ahead comes
+within 50 turns, and so does another if you let it go. That limit is only for going ahead on your
+approach. Beside a queue that doesn't move, a gap to change lanes may not come for hundreds of
+turns, and you can drive on instead.
 
 On a ring of two or more lanes, the sidebar says which exits your lane leads to on this lap, and
 where it has to leave. In the review, a `!` follows each car that you should have given way to.

@@ -1,5 +1,5 @@
-// Whether the markings still leave a way to an exit. Traffic never takes one away, since a driver
-// can always wait for a gap.
+// Whether the markings still leave a way to an exit. Traffic plays no part, so a way may need a
+// change of lane for which no gap comes for hundreds of turns. She can drive on instead.
 //
 // A *goal* is an exit on one particular lap, given as the value of `Trip.along` there.
 part route_proofs
