@@ -3,7 +3,9 @@ import random
 import sha256
 import ./car { Car }
 import ./examples
-import ./samples { crossroads, described, invented, invented_with, lane_drop, moves }
+import ./samples {
+  any_example, crossroads, described, example, invented, invented_with, lane_drop, moves,
+}
 
 const west = 9
 const east = 3
@@ -63,7 +65,7 @@ test signal_after {
 }
 
 test "once she has missed her exit, no driver goes on trusting her signal" {
-  var drive = Drive.new(examples.all()[0], 6, west, :busy, each(0..20))
+  var drive = Drive.new(example("Village Green"), 6, west, :busy, each(0..20))
   while drive.trip().along < 4 { expect drive.play(:ahead) }
   drive.signal(:outward)
   while drive.trip().along < 28 {
@@ -96,7 +98,7 @@ fn check_patient_student(junction: Junction, seed: Int) {
 }
 
 test "a patient student gets through busy traffic in every example" (seed: u32) {
-  check_patient_student(examples.all()[seed / 100 % 8], seed)
+  check_patient_student(any_example(seed / 100), seed)
 }
 
 test "a patient student gets through busy traffic in any junction" (seed: u32) {
@@ -104,7 +106,7 @@ test "a patient student gets through busy traffic in any junction" (seed: u32) {
 }
 
 test "wherever she stops on the ring to think, a signal then gets her a gap" (seed: u32) {
-  junction = if seed % 2 == 0 { invented(seed) } else { copy examples.all()[seed / 2 % 8] }
+  junction = if seed % 2 == 0 { invented(seed) } else { any_example(seed / 2) }
   entry = junction.entries()[0]
   var drive = Drive.new(junction, entry, junction.exits_from(entry)[0], :busy, seed)
   var rng = random.new(seed)
@@ -169,7 +171,7 @@ test "the traffic and the marks are the same whichever exit she wants" (
 }
 
 test "going around again is never marked, however often she does it" {
-  junction = examples.all()[each(0..6)]
+  junction = each(examples.all().filter(one => not one.has_spiral()))
   to_inner_lane = "i".repeat(junction.entry_lanes(6) - 1)
   drive = driven(junction, junction.exits_from(6)[2], to_inner_lane + "a".repeat(5 * 24))
   expect drive.trip().lap() == 4 and drive.fault_count() == 0
@@ -267,7 +269,6 @@ test "a drive keeps its moves, faults and seeded traffic, whoever switches the s
 }
 
 test "going around a spiral again is never marked, if she takes each new lane" {
-  corkscrew = examples.all()[7]
-  drive = driven(corkscrew, east, "iiaa a" + "aaaa ai".repeat(4 * 4))
+  drive = driven(example("Corkscrew"), east, "iiaa a" + "aaaa ai".repeat(4 * 4))
   expect drive.trip().lap() == 4 and drive.fault_count() == 0
 }

@@ -51,7 +51,7 @@ fn check_advice(junction: Junction, entry: Hour, exit: Hour) {
 }
 
 test "in the examples, her advice is true wherever she is" {
-  junction = examples.all()[each(0..8)]
+  junction = each(examples.all())
   for entry in junction.entries() {
     for exit in junction.exits_from(entry) { check_advice(junction, entry, exit) }
   }

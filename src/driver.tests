@@ -1,6 +1,7 @@
-import ./examples
 import ./scene { Scene }
-import ./samples { crossroads, described, every_way_out, invented, invented_with, trip_after }
+import ./samples {
+  crossroads, described, every_way_out, example, invented, invented_with, trip_after,
+}
 
 // From South, the student passes West's exit at spot 17, and its entry at 19.
 const waiting_at_west = Driver {
@@ -102,7 +103,7 @@ test "a driver signals after the exit before theirs" {
 }
 
 test "a driver in a spiral's inner lane stays in it, and signals only to leave" {
-  corkscrew = examples.all()[7]
+  corkscrew = example("Corkscrew")
   var driver = Driver { car: Car { trip: trip_after(corkscrew, "iiaa a") }, exit: 3 }
   while not driver.car.trip.has_left() {
     along = driver.car.trip.along

@@ -1,6 +1,5 @@
-import ./examples
 import ./junction { Junction }
-import ./samples { crossroads, described, double_spiral, invented, lane_drop }
+import ./samples { crossroads, described, double_spiral, example, invented, lane_drop }
 
 fn drawn(junction: Junction, size: (Int, Int), focus: Place) -> Text {
   var frame = Frame.new(size)
@@ -55,13 +54,13 @@ test "a spiral is hatched by the island, and a lane that just ends is hatched by
 }
 
 // The top of an example, as it's drawn on an 80 by 24 screen.
-fn top_of(example: Int) -> Text {
-  rows = drawn(examples.all()[example], (46, 23), :ring(6, 1)).lines()[..9]
+fn top_of(name: Str) -> Text {
+  rows = drawn(example(name), (46, 23), :ring(6, 1)).lines()[..9]
   rows.map(row => "|{row.trim_end()}").join("\n")
 }
 
 test "the lines wind outward and a new lane opens, whether they're solid or broken" {
-  expect top_of(6) == """
+  expect top_of("Dike Turbo") == """
     |               ⡇   ⡆   ⡇   ⡆   ⡇
     |               ⡇   ⡆   ⡇   ⡆   ⡇2 Zuid
     |               ⡇⠠⠄⠠⠆⠠⠄⠠⢇⡀  ⠆   ⡇
@@ -73,7 +72,7 @@ test "the lines wind outward and a new lane opens, whether they're solid or brok
     |3 Oost⡞   ⡴⠁· ⢀⡞⠁     2       ⠙⣆·  ⠱⡄    ⠆
     """
 
-  expect top_of(7) == """
+  expect top_of("Corkscrew") == """
     |      2 South  ⡇   ⠆   ⠧ ⠤ ⠦ ⠤ ⠦ ⠤ ⡇
     |            ⢀⣠⠴⠃ ↑  ⡠⠎·    ·       ⡇
     |         ⢀⡤⠚·      ⠞⠁   ⠤⠤⣄     ·  ⠣⣄

@@ -1,11 +1,24 @@
 // Junctions and trips for the other tests.
 import random
 import ./description
+import ./examples
 import ./junction { Junction }
 import ./trip { Move, Trip }
 
 pub fn described(text: Str) -> Junction {
   description.parse(text) catch mistake { panic("the sample has a mistake: {mistake.message}") }
+}
+
+// Where one of the program's examples comes on the first screen, counting from 0.
+pub fn example_position(name: Str) -> Size {
+  examples.all().find_where(junction => junction.name == name) else panic("{name} isn't an example")
+}
+
+pub fn example(name: Str) -> Junction { examples.all()[example_position(name)] }
+
+pub fn any_example(seed: Int) -> Junction {
+  junctions = examples.all()
+  junctions[seed % junctions.size]
 }
 
 // From South, the exits are at 4, 10, 16 and 22 lengths along the ring.

@@ -1,6 +1,7 @@
-import ./examples
 import ./junction { Priority }
-import ./samples { crossroads, entering_first, gyratory, invented, invented_funnel, trip_after }
+import ./samples {
+  any_example, crossroads, entering_first, example, gyratory, invented, invented_funnel, trip_after,
+}
 
 fn are_apart(student: Str, drivers: [Str]) -> Bool {
   places = drivers.map(letters => trip_after(crossroads(), letters).place())
@@ -102,7 +103,7 @@ fn check_traffic(junction: Junction, seed: Int) {
 }
 
 test "in the examples, drivers keep the rules, never collide and all get through" (seed: u16) {
-  check_traffic(examples.all()[seed % 8], seed)
+  check_traffic(any_example(seed), seed)
 }
 
 test "in any junction, drivers keep the rules, never collide and all get through" (seed: u32) {
@@ -144,7 +145,7 @@ fn check_joining(junction: Junction, seed: u32) {
 test "in any junction, nobody joins the ring through a car that stays where it is" (seed: u32) {
   check_joining(invented(seed), seed)
   check_joining(entering_first(invented(seed)), seed)
-  check_joining(entering_first(examples.all()[7]), seed)
+  check_joining(entering_first(example("Corkscrew")), seed)
 }
 
 // Whether going ahead would move her on with no fault, found by trying it.

@@ -54,7 +54,7 @@ test "a lane that has to leave takes the car with it, and can't be moved into" {
 }
 
 test "the count of exits goes up at each one that's passed, and starts again with each lap" {
-  junction = examples.all()[each(0..8)]
+  junction = each(examples.all())
   for entry in junction.entries() {
     var trip = Trip.start(entry, junction.lanes - 1), passed = 0
     while trip.lap() < 3 {

@@ -6,7 +6,7 @@ import ./drive { Drive }
 import ./examples
 import ./judge
 import ./junction { Junction }
-import ./samples { described, invented }
+import ./samples { described, example, example_position, invented }
 import ./trip { Move, Place, Trip }
 import ./words
 
@@ -15,6 +15,9 @@ fn typed(keys: Str) -> Text {
   arrows = keys.replace("^", "\x1b[A").replace("v", "\x1b[B").replace(">", "\x1b[C")
   arrows.replace("<", "\x1b[D").replace(" ", "")
 }
+
+// The keys that choose an example on the first screen.
+fn choose(name: Str) -> Text { "v".repeat(example_position(name)) }
 
 fn render(edit session: ui.Session, edit app: App) -> tui.Frame {
   session.render((edit provider) => with ui.View = edit provider { show(edit app) })
@@ -36,7 +39,7 @@ fn screen_after(keys: Str, junctions: List<Junction> = examples.all()) -> Text {
 }
 
 // Drives on empty roads, from Station Road to exit 3.
-const at_mill_cross = "v tt \r"
+const at_mill_cross = choose("Mill Cross") + "tt \r"
 
 test "the first screen offers the examples, and suggests a drive" {
   screen = screen_after("")
@@ -74,9 +77,11 @@ test "she isn't told to give way at a road that only leads out" {
 
 test "the same drive has mirrored keys on the other side of the road" {
   arrived = "You reached your exit. No faults."
-  expect screen_after("v tt \r >^^^ ^ ^^^^ ^^^^^^ ^^<^^^ <").contains(arrived)
-  expect screen_after("v tt s \r <^^^ ^ ^^^^ ^^^^^^ ^^>^^^ >").contains(arrived)
-  expect screen_after("v tt s \r <^^^ ^ ^^^^ ^^^^^^ ^^>^^^ e").contains(arrived)
+  expect screen_after(choose("Mill Cross") + "tt \r >^^^ ^ ^^^^ ^^^^^^ ^^<^^^ <").contains(arrived)
+  expect screen_after(choose("Mill Cross") + "tt s \r <^^^ ^ ^^^^ ^^^^^^ ^^>^^^ >")
+    .contains(arrived)
+  expect screen_after(choose("Mill Cross") + "tt s \r <^^^ ^ ^^^^ ^^^^^^ ^^>^^^ e")
+    .contains(arrived)
 }
 
 test "a is always the left signal, and d the right" {
@@ -102,7 +107,7 @@ test "leaving by another exit isn't called faultless when it was marked" {
 
 test "nothing moves while she thinks" {
   var app = App.new(examples.all(), 1), session = ui.Session.new((80, 24))
-  session.send_keys(typed("v t \r ^^^^"))
+  session.send_keys(typed(choose("Mill Cross") + "t \r ^^^^"))
   before = render(edit session, edit app).text()
   expect session.next_timeout() is none
   session.advance(24h)
@@ -120,7 +125,7 @@ test "she's told as soon as her exit is out of reach, and until the next lap beg
 }
 
 test "she isn't told to go around from a lane that has to leave" {
-  in_turbo = screen_after("vvvv tt \r ^^^^ ^ ^^^^")
+  in_turbo = screen_after(choose("Polder Turbo") + "tt \r ^^^^ ^ ^^^^")
   expect in_turbo.contains("Exit 3 is out of reach from this lane.")
     and not in_turbo.contains("around")
 }
@@ -134,13 +139,14 @@ test "she isn't told to take another exit from a lane that has none" {
 }
 
 test "she's warned if going around needs a change of lane" {
-  expect screen_after("vvvvv tt \r ^^").contains("is safe. Your lane has to leave before then")
-  expect not screen_after("vvvvv tt \r ^^>").contains("has to leave")
+  expect screen_after(choose("Harbour Gate") + "tt \r ^^")
+    .contains("is safe. Your lane has to leave before then")
+  expect not screen_after(choose("Harbour Gate") + "tt \r ^^>").contains("has to leave")
 }
 
 test "she's warned too if her lane leaves on the next lap, before her exit" {
   // At Polder Turbo, from Dijkstraat, she moves out at the last broken line before Noordweg.
-  moved_out = "vvvv f eee tt \r <^^^^ ^^^^^^ ^^^^^^ ^^^^^>"
+  moved_out = choose("Polder Turbo") + "f eee tt \r <^^^^ ^^^^^^ ^^^^^^ ^^^^^>"
   expect screen_after(moved_out).contains("is safe. Your lane has to leave before then")
   expect screen_after(moved_out + "^").contains("Exit 2 is out of reach from this lane.")
 }
@@ -173,7 +179,7 @@ test "the review replays the choice that lost her exit, and shows the way that w
 }
 
 test "the review names an earlier change of lane, an exit driven past, and a fault" {
-  left_good_lane = sidebar(frame_after_replays(["v ee tt \r > ^^ r"]))
+  left_good_lane = sidebar(frame_after_replays([choose("Mill Cross") + "ee tt \r > ^^ r"]))
   expect left_good_lane.contains(
     "Turn 2: you kept to your lane. This was the last chance to move left"
   )
@@ -351,8 +357,8 @@ test "a long list of markings doesn't cut the notice or a fault short on a small
 }
 
 // These drive on empty roads, and are for exit 3 unless an e comes first.
-const at_dike_turbo = "vvvvvv tt \r"
-const at_corkscrew = "vvvvvvv tt \r"
+const at_dike_turbo = choose("Dike Turbo") + "tt \r"
+const at_corkscrew = choose("Corkscrew") + "tt \r"
 
 test "at Dike Turbo, the inner lane carries her to exit 3 with no notice and no change of lane" {
   keys = "<" + "^".repeat(20) + "e"
@@ -369,8 +375,9 @@ test "at Dike Turbo, the inner lane carries her to exit 3 with no notice and no 
 }
 
 test "swapping sides mirrors a spiral" {
-  expect screen_after("vvvvvv tt s \r >" + "^".repeat(15)).contains("Left lane of the ring")
-  expect screen_after("vvvvvv tt s \r >" + "^".repeat(20) + "e")
+  expect screen_after(choose("Dike Turbo") + "tt s \r >" + "^".repeat(15))
+    .contains("Left lane of the ring")
+  expect screen_after(choose("Dike Turbo") + "tt s \r >" + "^".repeat(20) + "e")
     .contains("You reached your exit. No faults.")
 }
 
@@ -390,7 +397,7 @@ test "at Dike Turbo, the outer lane takes her off early, and the review marks th
   expect frame.text().count("●") == 20
 }
 
-const corkscrew_for_exit_4 = "vvvvvvv e tt \r"
+const corkscrew_for_exit_4 = choose("Corkscrew") + "e tt \r"
 
 test "at Corkscrew, she reaches exit 4 by moving into the lane that opens after exit 1" {
   at_first_exit = corkscrew_for_exit_4 + ">> ^^^^^^^"
@@ -438,18 +445,18 @@ fn lane_leads_to(keys: Str) -> Text {
 }
 
 test lane_leads_to {
-  at_dike_turbo + "<^^^"                  => ""
-  at_dike_turbo + "<^^^^"                 => "exits 2, 3 and 4. It has to leave at exit 4"
-  at_dike_turbo + "<" + "^".repeat(14)    => "exits 2, 3 and 4. It has to leave at exit 4"
-  at_dike_turbo + "<" + "^".repeat(15)    => "exits 3 and 4. It has to leave at exit 4"
-  at_dike_turbo + "^^^^^"                 => "exits 1 and 2. It has to leave at exit 2"
-  at_corkscrew + ">> ^^^^^^^"             => "exit 3. It has to leave at exit 3"
-  corkscrew_for_exit_4 + ">> ^^^^^^^"     => "exit 3. It has to leave at exit 3"
-  corkscrew_for_exit_4 + ">> ^^^^^^^ ^>"  => "exits 3 and 4. It has to leave at exit 4"
-  "vvvvvvv" + steering_off_exit_1         => "exit 2. It has to leave at exit 2"
-  at_mill_cross + "^".repeat(5)           => "exits 1 and 2"
-  at_mill_cross + "^".repeat(5 + 11)      => "no exit"
-  at_mill_cross + "^".repeat(5 + 11 + 13) => "exits 1, 2, 3 and 4"
+  at_dike_turbo + "<^^^"                    => ""
+  at_dike_turbo + "<^^^^"                   => "exits 2, 3 and 4. It has to leave at exit 4"
+  at_dike_turbo + "<" + "^".repeat(14)      => "exits 2, 3 and 4. It has to leave at exit 4"
+  at_dike_turbo + "<" + "^".repeat(15)      => "exits 3 and 4. It has to leave at exit 4"
+  at_dike_turbo + "^^^^^"                   => "exits 1 and 2. It has to leave at exit 2"
+  at_corkscrew + ">> ^^^^^^^"               => "exit 3. It has to leave at exit 3"
+  corkscrew_for_exit_4 + ">> ^^^^^^^"       => "exit 3. It has to leave at exit 3"
+  corkscrew_for_exit_4 + ">> ^^^^^^^ ^>"    => "exits 3 and 4. It has to leave at exit 4"
+  choose("Corkscrew") + steering_off_exit_1 => "exit 2. It has to leave at exit 2"
+  at_mill_cross + "^".repeat(5)             => "exits 1 and 2"
+  at_mill_cross + "^".repeat(5 + 11)        => "no exit"
+  at_mill_cross + "^".repeat(5 + 11 + 13)   => "exits 1, 2, 3 and 4"
 }
 
 test "a ring with one lane doesn't say where it leads" {
@@ -471,7 +478,7 @@ test "on a crowded sidebar, the other markings are cut short before where her la
 // in the left lane at the exit for Zuid, with this signal.
 fn at_line_with_car(signal: Signal) -> App {
   for seed in 0..1000 {
-    var app = App.new([examples.all()[6]], u32(seed))
+    var app = App.new([example("Dike Turbo")], u32(seed))
     app.setup.next_traffic()
     app.start_drive()
     for _ in 0..30 {
@@ -613,7 +620,7 @@ test "her signal stays on in a lane that may not leave" {
 }
 
 test "steering out of a lane that has to leave switches her signal off, and leaving doesn't" {
-  signalling = "vvvvvvv ee tt \r ^^^^^^^^^ a"
+  signalling = choose("Corkscrew") + "ee tt \r ^^^^^^^^^ a"
   expect screen_after(signalling).contains("Here: exit 1, West. Your lane has to leave.")
   expect screen_after(signalling + ">").contains(
     "Left lane of the ring Signal off {switched_off} Exit 1 is out of reach on this lap. "
@@ -668,7 +675,7 @@ fn Sitting.add_car(
 const in_the_way = "A car is in the way, so you stay."
 
 // On empty roads from Bd du Sud, where entering traffic goes first. Its entry is at spot 13.
-const at_place_du_marche = "vvv tt \r"
+const at_place_du_marche = choose("Place du Marché") + "tt \r"
 
 test "a car across her way in keeps her at the line, with no fault where she goes first" {
   var sitting = Sitting.new(at_place_du_marche + "<^^^")
@@ -710,11 +717,11 @@ test "a driver stays at the line for as long as she stands across their way in" 
 }
 
 test "in the seeded traffic where they were found, nobody joins through a car" {
-  var joining = Sitting.new("vvv t \r <^^^ vvvvvvv", seed: 0)
+  var joining = Sitting.new(choose("Place du Marché") + "t \r <^^^ vvvvvvv", seed: 0)
   expect joining.places().has(:ring(13, 0))
   expect sidebar(joining.press("^")).contains(in_the_way) and joining.drive().trip().is_at_line()
 
-  standing = Sitting.new("vvv t \r ^^^^^ vvvv", seed: 0)
+  standing = Sitting.new(choose("Place du Marché") + "t \r ^^^^^ vvvv", seed: 0)
   expect standing.drive().trip().place() == :ring(13, 0)
   expect standing.places().has(:approach(6, 1, 1)) and not standing.places().has(:ring(13, 1))
 }
@@ -726,7 +733,7 @@ fn help_text(frame: tui.Frame) -> Text {
 }
 
 test "she's marked for trusting a signal from a lane that may not leave, and the help says why" {
-  var sitting = Sitting.new("v ff tt \r >^^^")
+  var sitting = Sitting.new(choose("Mill Cross") + "ff tt \r >^^^")
   sitting.add_car(1, 22, signal: :outward)
   expect sitting.places() == [:ring(23, 1)]
   expect sidebar(sitting.press("^")).contains("You didn't give way to a car on the ring.")
