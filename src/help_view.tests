@@ -1,16 +1,63 @@
-// Reads the help as a learner would, and checks that she isn't marked for following it.
+// The help: that it's all on the screen, and that she isn't marked for following it.
 import ./car { Car, Sighting, Signal }
 import ./judge
 import ./junction { Junction, Road }
 import ./samples { invented }
+import ./sitting { Sitting, at_mill_cross, choose }
 import ./trip { Move, Trip }
 
-pub fn paragraphs(page: HelpPage) -> List<Text> {
+// The words in the help's box, joined up where they were wrapped.
+fn Sitting.help_text(self) -> Text {
+  rows = @text().lines().filter_map(line => line.cut_text("│").1?.cut_text("│").0)
+  rows.join(" ").words().list().join(" ")
+}
+
+fn paragraphs(page: HelpPage) -> List<Text> {
   match page {
     :picture => legend.map(((_, meaning)) => copy meaning)
     :rules => rules.map(rule => copy rule)
     :spirals => spirals.map(rule => copy rule)
   }
+}
+
+test "every word of every page of the help is on a small screen" {
+  (page, first, last) = each(
+    (HelpPage.picture, "Cars, moving and stopped", "given way to."),
+    (HelpPage.rules, "Left and right are", "a fault."),
+    (HelpPage.spirals, "On a spiral", "has to leave."),
+  )
+
+  sitting = Sitting(each("", "\r", at_mill_cross) + "?" + ">".repeat(Int(page)))
+  shown = sitting.help_text()
+  for paragraph in paragraphs(page) { expect shown.contains(paragraph) }
+  expect shown.contains(first) and shown.contains(last) and shown.ends_with("←→ page Esc close")
+  expect sitting.text().contains("←→ page  Esc close") and not sitting.text().contains("…")
+}
+
+test "keys don't drive the car while the help is open" {
+  keys = "? ^^" + each("", ">", ">>") + "?"
+  expect Sitting(at_mill_cross + keys).sidebar() == Sitting(at_mill_cross).sidebar()
+}
+
+test "the help's pages go around either way, and it opens on the first" {
+  for (keys, page) in [("?", 1), ("?><", 1), ("?>>>", 1), ("?<", 3), ("?>??", 1)] {
+    expect Sitting(keys).text().contains("(page {page} of 3)")
+  }
+}
+
+test "the help says that a signal switches itself off" {
+  expect Sitting("?>").text().contains("switches itself off")
+}
+
+test "she's marked for trusting a signal from a lane that may not leave, and the help says why" {
+  var sitting = Sitting(choose("Mill Cross") + "ff tt \r >^^^")
+  sitting.add_car(1, 22, signal: :outward)
+  expect sitting.places() == [:ring(23, 1)]
+  sitting.press("^")
+  expect sitting.sidebar().contains("You didn't give way to a car on the ring.")
+  sitting.press("?>")
+  expect sitting.help_text()
+    .contains("A signal to leave counts only if that car's lane may take the exit")
 }
 
 fn says(words: Str) -> Bool { rules.any(rule => rule.contains(words)) }

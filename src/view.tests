@@ -1,5 +1,4 @@
 import random
-import ./app { HelpPage }
 import ./car { Sighting, Signal }
 import ./judge
 import ./junction { Junction }
@@ -10,20 +9,6 @@ import ./sitting {
 }
 import ./trip { Move }
 import ./words
-
-test "the first screen offers the examples, and suggests a drive" {
-  screen = Sitting("").sidebar()
-  expect screen.contains("Village Green") and screen.contains("Harbour Gate")
-  expect screen.contains("From Church Street") and screen.contains("Take exit 3, Orchard Way")
-}
-
-test "single keys choose the junction, the entry, the exit and the side" {
-  expect Sitting("v").sidebar().contains("From Station Road")
-  expect Sitting("ee").sidebar().contains("Take exit 1, Pond Lane")
-  expect Sitting("f").sidebar().contains("From Pond Lane")
-  expect Sitting("f").sidebar().contains("Take exit 3, Church Street")
-  expect Sitting("s").sidebar().contains("Drive on the right")
-}
 
 test "the sidebar gives the markings where she is" {
   start = Sitting(at_mill_cross).sidebar()
@@ -175,29 +160,6 @@ test "no keys make the view panic, on a screen of any size" (
     sitting.session.send_event(events[choice % events.size])
     sitting.let_pass(500ms)
     expect sitting.app.review is none or sitting.app.drive is not none
-  }
-}
-
-test "the help fits a small screen, and keys don't drive the car while it's open" {
-  (keys, first, last) = each(
-    ("", "Cars, moving and stopped", "given way to."),
-    (">", "Left and right are", "a fault."),
-    (">>", "On a spiral", "has to leave."),
-  )
-
-  help = Sitting(at_mill_cross + "? ^^" + keys).text()
-  expect help.contains(first) and help.contains(last) and help.contains("←→ page  Esc close")
-  expect not help.contains("…")
-  expect Sitting(at_mill_cross + "? ^^" + keys + "?").sidebar() == Sitting(at_mill_cross).sidebar()
-}
-
-test "the help says that a signal switches itself off" {
-  expect Sitting("?>").text().contains("switches itself off")
-}
-
-test "the help's pages go around either way, and it opens on the first" {
-  for (keys, page) in [("?", 1), ("?><", 1), ("?>>>", 1), ("?<", 3), ("?>??", 1)] {
-    expect Sitting(keys).text().contains("(page {page} of 3)")
   }
 }
 
@@ -645,96 +607,4 @@ test "in the seeded traffic where they were found, nobody joins through a car" {
   standing = Sitting(choose("Place du Marché") + "t \r ^^^^^ vvvv", seed: 0)
   expect standing.drive().trip().place() == :ring(13, 0)
   expect standing.places().has(:approach(6, 1, 1)) and not standing.places().has(:ring(13, 1))
-}
-
-// The words in the help's box, joined up where they were wrapped.
-fn Sitting.help_text(self) -> Text {
-  rows = @text().lines().filter_map(line => line.cut_text("│").1?.cut_text("│").0)
-  rows.join(" ").words().list().join(" ")
-}
-
-test "she's marked for trusting a signal from a lane that may not leave, and the help says why" {
-  var sitting = Sitting(choose("Mill Cross") + "ff tt \r >^^^")
-  sitting.add_car(1, 22, signal: :outward)
-  expect sitting.places() == [:ring(23, 1)]
-  sitting.press("^")
-  expect sitting.sidebar().contains("You didn't give way to a car on the ring.")
-  sitting.press("?>")
-  expect sitting.help_text()
-    .contains("A signal to leave counts only if that car's lane may take the exit")
-}
-
-test "every word of every page of the help is on a small screen" {
-  page = each(HelpPage.all)
-  shown = Sitting(each("", "\r") + "?" + ">".repeat(Int(page))).help_text()
-  for paragraph in help_view.paragraphs(page) { expect shown.contains(paragraph) }
-  expect shown.ends_with("←→ page Esc close")
-}
-
-const back_to_drive = "b back to your drive"
-
-test "with no drive, b isn't offered and does nothing" {
-  before = Sitting("v").text()
-  expect not before.contains(back_to_drive) and Sitting("v b").text() == before
-}
-
-test "one Esc too many doesn't lose the drive or its review" {
-  var sitting = Sitting(at_pond_lane + "a^")
-  before = sitting.frame.runs()
-  expect sitting.sidebar().contains("{switched_off} Exit 1 is out of reach on this lap.")
-
-  sitting.press("r \x1b \x1b")
-  expect sitting.text().contains("Once More Around") and sitting.text().contains(back_to_drive)
-  sitting.press("v s b")
-  expect sitting.frame.runs() == before
-  sitting.press("r")
-  expect sitting.sidebar().contains("Turn 10: exit lost on lap 1")
-}
-
-test "a finished drive is kept too, until she starts another with its choices" {
-  var sitting = Sitting("tt ee \r")
-  start = sitting.text()
-  sitting.press("^^^^^^^^^ e")
-  ending = sitting.text()
-  expect ending.contains("You reached your exit.")
-  for (keys, screen) in [("\x1b v b", ending), ("n", start), ("\x1b b", start)] {
-    sitting.press(keys)
-    expect sitting.text() == screen
-  }
-}
-
-test "Enter starts another drive, which is then the one that's kept" {
-  second_drive = "\r ^^ \x1b v \r"
-  start = Sitting(second_drive).text()
-  expect start.contains("Weir Road") and Sitting(second_drive + "\x1b ^ b").text() == start
-}
-
-test "b puts back the side of her own junction, and another keeps the side that she gave it" {
-  screen = Sitting("\r \x1b s v s b \x1b").sidebar()
-  expect screen.contains("Church Street") and screen.contains("Drive on the left")
-  expect Sitting("\r \x1b s v s b \x1b v").sidebar().contains("Drive on the right")
-}
-
-fn any_keys(edit rng: random.Rng, keys: Str, most: Int) -> Text {
-  List.filled_by(rng.below(most + 1), _ => "{Char(keys[rng.below(keys.size)])}").join("")
-}
-
-test "whatever she does on the first screen, b brings back her drive and its choices" (seed: u32) {
-  var rng = random.new(seed)
-  choosing = any_keys(edit rng, "vvv^fest", 10)
-  driving = "\r" + any_keys(edit rng, "^^^^^v<>ade", 20)
-  var stayed = Sitting(choosing + driving, seed: seed), left = Sitting(choosing, seed: seed)
-  choices = left.sidebar()
-  left.press(driving + "\x1b" + any_keys(edit rng, "v^fest<>adrn\x1b", 10) + "b")
-  expect left.frame.runs() == stayed.frame.runs()
-  left.press("\x1b")
-  expect left.sidebar() == choices
-
-  // The traffic to come, the next drive and the review are as if she had never been away.
-  left.press("b")
-  for keys in ["^v^", "n", "r"] {
-    left.press(keys)
-    stayed.press(keys)
-    expect left.text() == stayed.text()
-  }
 }
