@@ -2,7 +2,7 @@
 import random
 import ./examples
 import ./junction { Hour, Junction }
-import ./samples { described, every_way_out, invented }
+import ./samples { described, every_way_out, gyratory, invented }
 import ./sitting {
   Sitting, at_corkscrew, at_dike_turbo, at_mill_cross, at_pond_lane, choose, in_the_way,
   switched_off,
@@ -30,6 +30,14 @@ test "the same drive has mirrored keys on the other side of the road" {
   expect Sitting(choose("Mill Cross") + "tt s \r <^^^ ^ ^^^^ ^^^^^^ ^^>^^^ e")
     .sidebar()
     .contains(arrived)
+}
+
+test "Space waits as ↓ does, and n does nothing until the drive is over" {
+  at_line = choose("Mill Cross") + "t \r ^^^^"
+  waited = Sitting(at_line + "vvv").frame.runs()
+  expect waited != Sitting(at_line).frame.runs()
+  expect Sitting(at_line + "___").frame.runs() == waited
+  expect Sitting(at_line + "___ n").frame.runs() == waited
 }
 
 test "nothing moves while she thinks" {
@@ -68,6 +76,18 @@ test "the sidebar gives the markings where she is" {
   at_second_exit = Sitting(at_mill_cross + ">^^^ ^ ^^^^ ^^^^^^").sidebar()
   expect at_second_exit.contains("1 exit passed")
   expect at_second_exit.contains("Here: exit 2, High Street. Your lane may not leave.")
+}
+
+test "each of four lanes has its name, on either side of the road" {
+  var sitting = Sitting("tt \r ^^^^^", [gyratory()])
+  for lane in ["Left", "Middle left", "Middle right", "Right"] {
+    expect sitting.sidebar().contains("{lane} lane of the ring")
+    sitting.press(">")
+  }
+
+  expect Sitting("tt s \r ^^^^^ <", [gyratory()])
+    .sidebar()
+    .contains("Middle right lane of the ring")
 }
 
 test "she isn't told to give way at a road that only leads out" {
@@ -241,7 +261,7 @@ test "her signal stays on when a car is in the way" {
   expect sitting.sidebar().contains("Signal left A car is in the way, so you stay.")
 }
 
-// A car in the way
+// Other cars in her way
 
 // On empty roads from Bd du Sud, where entering traffic goes first. Its entry is at spot 13.
 const at_place_du_marche = choose("Place du Marché") + "tt \r"
@@ -284,6 +304,32 @@ test "in the seeded traffic where they were found, nobody joins through a car" {
   standing = Sitting(choose("Place du Marché") + "t \r ^^^^^ vvvv", seed: 0)
   expect standing.drive().trip().place() == :ring(13, 0)
   expect standing.places().has(:approach(6, 1, 1)) and not standing.places().has(:ring(13, 1))
+}
+
+test "a car further out doesn't block her way out, and cutting across it is marked" {
+  var sitting = Sitting(choose("Mill Cross") + "t \r > ^^^^^^^^ vv", seed: 10)
+  expect sitting.drive().trip().place() == :ring(17, 1)
+  expect sitting.drive().scene
+    .sightings()
+    .any(seen => seen.place == :ring(17, 0) and seen.signal is :off)
+
+  sitting.press("e")
+  screen = sitting.sidebar()
+  expect screen.contains("On Mill Lane")
+    and screen.contains("You left by exit 1 instead. 2 faults.")
+  expect screen.contains("You took an exit that your entry lane's arrows didn't show.")
+  expect screen.contains("You cut across a car to reach the exit.")
+}
+
+test "at Gyratory, she's told when a driver holds back, and can then join with no fault" {
+  var sitting = Sitting("t \r ^^^^" + "v".repeat(20), [gyratory()])
+  for wait in 21..=23 {
+    sitting.press("v")
+    expect sitting.sidebar().contains("A driver waits for you.") == (wait >= 22)
+  }
+
+  sitting.press("^")
+  expect sitting.drive().trip().is_on_ring() and sitting.drive().fault_count() == 0
 }
 
 // An exit that's out of reach

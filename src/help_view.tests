@@ -39,6 +39,15 @@ test "keys don't drive the car while the help is open" {
   expect Sitting(at_mill_cross + keys).sidebar() == Sitting(at_mill_cross).sidebar()
 }
 
+test "q closes the help, and only a second q quits" {
+  var sitting = Sitting(at_mill_cross + "^")
+  before = sitting.frame.runs()
+  sitting.press("? q")
+  expect sitting.frame.runs() == before and not sitting.session.has_quit()
+  sitting.press("q")
+  expect sitting.session.has_quit()
+}
+
 test "the help's pages go around either way, and it opens on the first" {
   for (keys, page) in [("?", 1), ("?><", 1), ("?>>>", 1), ("?<", 3), ("?>??", 1)] {
     expect Sitting(keys).text().contains("(page {page} of 3)")

@@ -19,6 +19,12 @@ test "q quits, and the terminal is put back" {
   expect Stdout.out.contains("Village Green")
 }
 
+test "quitting in the middle of a drive is a success" {
+  run_as_written()
+  Stdin.after(1s, "\x1b[Btt\r\x1b[A?qq")
+  expect main() == 0
+}
+
 test "Ctrl-C isn't a success" {
   run_as_written()
   Stdin.after(1s, "\x03")
@@ -54,6 +60,32 @@ test "a mistake in a description is reported with its line, before the screen is
   expect main() == 1 and Stdout.out.is_empty()
   expect Log.lines
     == ["roundabout: circus.txt, line 6: the priority is `ring`, `stop` or `entering`"]
+}
+
+const mill_cross: [u8] = embed "../junctions/2-mill-cross.txt"
+const corkscrew: [u8] = embed "../junctions/8-corkscrew.txt"
+
+test "several junctions are listed in the order that they were given" {
+  run_as_written()
+  Env.arguments = ["corkscrew.txt", "mill-cross.txt"]
+  Fs.files["corkscrew.txt"] = copy corkscrew
+  Fs.files["mill-cross.txt"] = copy mill_cross
+  Stdin.after(1s, "q")
+  expect main() == 0
+
+  (before, some(after)) = Stdout.out.cut_bytes("Corkscrew") else panic("Corkscrew isn't listed")
+  expect not before.contains("Mill Cross") and after.contains("Mill Cross")
+  expect examples.all().count(example => Stdout.out.contains(example.name)) == 2
+}
+
+test "a mistake in a later file is reported too, and no screen opens" {
+  Env.arguments = ["mill-cross.txt", "one.txt"]
+  Fs.files["mill-cross.txt"] = copy mill_cross
+  Fs.files["one.txt"] =
+    concat(["name One\ndrive left\nlanes 1\nroad 6 South\nroad 12 North\nlines 6 to 12 solid\n"])
+  expect main() == 1 and Stdout.out.is_empty()
+  expect Log.lines
+    == ["roundabout: one.txt, line 6: a ring with one lane has no lines between lanes"]
 }
 
 test "a missing file is reported" {

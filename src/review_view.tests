@@ -36,6 +36,26 @@ test "the review names an earlier change of lane, an exit driven past, and a fau
   expect crossed.contains("Turn 3: you moved right. You steered across a solid line.")
 }
 
+test "a replay starts three turns early, Space starts it again, and ← steps back" {
+  var sitting = Sitting("tt ee \r" + "^".repeat(10))
+  for key in ["r", "_"] {
+    sitting.press(key)
+    expect sitting.sidebar().contains("Turn 7: you kept to your lane.")
+    sitting.press("~")
+    expect sitting.sidebar().contains("Turn 10: you drove past exit 1.")
+    expect sitting.sidebar().contains("Missing an exit isn't a fault.")
+  }
+
+  sitting.press("<<<<<")
+  expect sitting.sidebar().contains("Turn 5: you joined the ring.")
+}
+
+test "if a change of lane lost her exit, the review says to go ahead" {
+  expect Sitting(choose("Mill Cross") + "tt ee \r ^> r ~")
+    .sidebar()
+    .contains("Turn 2: you moved right. Going ahead would have kept exit 1 in reach on lap 1.")
+}
+
 test "the whole drive can be replayed" {
   ended = Sitting(around_twice + "r ~ v ~").sidebar()
   expect ended.contains("That's the whole drive, with no faults.")
