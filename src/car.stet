@@ -8,11 +8,6 @@ pub data Car { trip: Trip, signal: Signal = :off, is_moving: Bool = true }
 
 pub data Sighting { place: Place, signal: Signal = :off, is_moving: Bool = true }
 
-// Whether the car is standing where another would have to cross it, to get to `next`.
-pub fn Car.stands_across(self, next: Trip) -> Bool {
-  not @is_moving and next.came_across(@trip.place())
-}
-
 pub fn Car.seen(self) -> Sighting {
   Sighting { place: @trip.place(), signal: @signal, is_moving: @is_moving }
 }

@@ -24,6 +24,9 @@ pub table Traffic | arrival_percent: Int {
   empty           | 0
 }
 
+// Whose move it is, within a turn.
+type Mover = student | driver
+
 pub type Scene {
   pub readonly student: Car,
   pub readonly drivers: List<Driver> = [],
@@ -84,23 +87,34 @@ pub fn Scene.is_free(self, place: Place) -> Bool {
   @student.trip.place() != place and @drivers.all(driver => driver.car.trip.place() != place)
 }
 
-// She moves first, so every other car is still where she sees it.
-fn Scene.is_in_her_way(self, next: Trip) -> Bool {
-  not @is_free(next.place()) or @drivers.any(driver => next.came_across(driver.car.trip.place()))
+// Whether a car can move on to `next`, which isn't where it is now.
+fn Scene.is_way_clear(self, next: Trip, mover: Mover) -> Bool {
+  not is_in_the_way(@student, next, mover)
+    and not @drivers.any(driver => is_in_the_way(driver.car, next, mover))
+}
+
+// A car is in the way where the move would end. It's also in the way of joining if it's level with
+// the entry in a lane further out, unless it has moved this turn, so that two can join side by
+// side.
+fn is_in_the_way(car: Car, next: Trip, mover: Mover) -> Bool {
+  place = car.trip.place()
+  if place == next.place() { return true }
+
+  // She moves first, so on her move `is_moving` is still about the turn before.
+  has_moved_this_turn = mover is :driver and car.is_moving
+  next.has_just_joined()
+    and place is :ring(spot, lane)
+    and spot == next.spot()
+    and lane < next.lane
+    and not has_moved_this_turn
 }
 
 // Whether she's on her approach, and going ahead would be blocked or marked.
 fn Scene.is_stuck(self, junction: Junction) -> Bool {
   if @student.trip.along >= 0 { return false }
   next = @student.trip.after(junction, :ahead) else panic("an approach leads on")
-  @is_in_her_way(next) or not judge.faults(junction, @student, @sightings(), :ahead).is_empty()
-}
-
-// A car that has moved this turn isn't in a driver's way in, so two can join side by side.
-fn Scene.is_in_drivers_way(self, next: Trip) -> Bool {
-  not @is_free(next.place())
-    or @student.stands_across(next)
-    or @drivers.any(driver => driver.car.stands_across(next))
+  not @is_way_clear(next, :student)
+    or not judge.faults(junction, @student, @sightings(), :ahead).is_empty()
 }
 
 // Signalling doesn't take a turn.
@@ -169,7 +183,7 @@ pub fn Scene.after(self, junction: Junction, move: Move) -> Scene? {
 
   next = try @student.trip.after(junction, move)
   var scene = self
-  scene.student.is_moving = not @is_in_her_way(next)
+  scene.student.is_moving = move is not :wait and @is_way_clear(next, :student)
   if scene.student.is_moving { scene.student.trip = next }
   is_still_stuck = not scene.student.is_moving and @is_stuck(junction)
   scene.turns_stuck = if is_still_stuck { @turns_stuck + 1 } else { 0 }
@@ -228,7 +242,8 @@ fn Scene.move_drivers(edit self, plans: [Trip]) {
 
     has_changed = false
     for index, plan in plans {
-      if @is_in_drivers_way(plan) { continue }
+      // A driver who's waiting, or has already moved, is where they want to be.
+      if @drivers[index].car.trip == plan or not @is_way_clear(plan, :driver) { continue }
       @drivers[index].car.trip = plan
       @drivers[index].car.is_moving = true
       has_changed = true

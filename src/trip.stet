@@ -36,6 +36,8 @@ pub fn Trip.is_on_ring(self) -> Bool { @along >= 0 and @gone == 0 }
 
 pub fn Trip.is_at_line(self) -> Bool { @along == -1 }
 
+pub fn Trip.has_just_joined(self) -> Bool { @along == 0 and @is_on_ring() }
+
 pub fn Trip.has_left(self) -> Bool { @gone > 0 }
 
 // Laps are counted from 0, and a new one begins where the car joined the ring.
@@ -119,11 +121,6 @@ pub fn Trip.is_at_exit(self, junction: Junction) -> Bool {
   }
 
   @is_on_ring() and @spot() % 2 == 1 and junction.has_exit(@hour())
-}
-
-// Whether the car crossed `place` to get where it is. Joining a lane crosses all those outside it.
-pub fn Trip.came_across(self, place: Place) -> Bool {
-  @along == 0 and @is_on_ring() and place is :ring(spot, lane) and spot == @spot() and lane < @lane
 }
 
 // Whether going on to `next` carries the car past an exit that its lane may or must take.
