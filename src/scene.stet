@@ -1,5 +1,7 @@
 // Every car in the junction at one moment, and how they take their turns. The student's exit isn't
 // part of a Scene, so nothing that happens here can depend on it.
+part scene_proofs
+
 import random
 import ./car { Car, Sighting, Signal }
 import ./driver { Driver, Response }
@@ -48,29 +50,6 @@ pub type Scene {
     every j, other in @drivers { i == j or one.car.trip.place() != other.car.trip.place() }
   }
 
-// Whether `other` is level with the entry by which a car has just joined, in a lane that it
-// crossed.
-spec fn is_across_way_in(joined: Trip, other: Trip) -> Bool {
-  joined.along == 0
-    and joined.place() is :ring(spot, lane)
-    and other.place() is :ring(other_spot, other_lane)
-    and other_spot == spot
-    and other_lane < lane
-}
-
-// Whether one car's last turn took it onto the ring through another, which stayed where it was.
-spec fn joined_through(car: Car, other: Car) -> Bool {
-  car.is_moving and not other.is_moving and is_across_way_in(car.trip, other.trip)
-}
-
-spec fn Scene.has_joined_through_a_car(self) -> Bool {
-  any driver in @drivers {
-    joined_through(@student, driver.car)
-      or joined_through(driver.car, @student)
-      or any other in @drivers { joined_through(driver.car, other.car) }
-  }
-}
-
 // The student starts in the kerb lane, at the far end of her road.
 pub fn Scene.new(junction: Junction, entry: Hour, traffic: Traffic, seed: Int) -> Scene {
   // The warm-up doesn't count as her waiting.
@@ -87,36 +66,6 @@ pub fn Scene.is_free(self, place: Place) -> Bool {
   @student.trip.place() != place and @drivers.all(driver => driver.car.trip.place() != place)
 }
 
-// Whether a car can move on to `next`, which isn't where it is now.
-fn Scene.is_way_clear(self, next: Trip, mover: Mover) -> Bool {
-  not is_in_the_way(@student, next, mover)
-    and not @drivers.any(driver => is_in_the_way(driver.car, next, mover))
-}
-
-// A car is in the way where the move would end. It's also in the way of joining if it's level with
-// the entry in a lane further out, unless it has moved this turn, so that two can join side by
-// side.
-fn is_in_the_way(car: Car, next: Trip, mover: Mover) -> Bool {
-  place = car.trip.place()
-  if place == next.place() { return true }
-
-  // She moves first, so on her move `is_moving` is still about the turn before.
-  has_moved_this_turn = mover is :driver and car.is_moving
-  next.has_just_joined()
-    and place is :ring(spot, lane)
-    and spot == next.spot()
-    and lane < next.lane
-    and not has_moved_this_turn
-}
-
-// Whether she's on her approach, and going ahead would be blocked or marked.
-fn Scene.is_stuck(self, junction: Junction) -> Bool {
-  if @student.trip.along >= 0 { return false }
-  next = @student.trip.after(junction, :ahead) else panic("an approach leads on")
-  not @is_way_clear(next, :student)
-    or not judge.faults(junction, @student, @sightings(), :ahead).is_empty()
-}
-
 // Signalling doesn't take a turn.
 pub fn Scene.set_signal(edit self, signal: Signal) {
   claim @is_signalled(old self) and @student.signal == signal and not @has_signal_switched_off
@@ -125,44 +74,20 @@ pub fn Scene.set_signal(edit self, signal: Signal) {
   @has_signal_switched_off = false
 }
 
-// Whether this is the same moment as `before`, apart from the student's signal and the news of it.
-pub spec fn Scene.is_signalled(self, before: Scene) -> Bool {
-  @student == Car { ..before.student, signal: @student.signal }
-    and identical(@drivers, before.drivers)
-    and identical(@responses, before.responses)
-    and @turns_stuck == before.turns_stuck
-    and @traffic == before.traffic
-    and identical(@rng, before.rng)
-}
-
 // One turn: the student moves, and then everyone else does. She stays where she is if a car is in
 // the way. Returns none if there's no road where the move would go.
 pub fn Scene.after(self, junction: Junction, move: Move) -> Scene? {
   claim (result is none) == (@student.trip.after(junction, move) is none)
 
-  // Her car does just what she asked, unless another is where she'd end up, or across her way in.
   claim if result is some(scene) and @student.trip.after(junction, move) is some(asked) {
-    is_blocked = any driver in @drivers {
-      driver.car.trip.place() == asked.place() or is_across_way_in(asked, driver.car.trip)
-    }
-
-    scene.student.trip == (if is_blocked { @student.trip } else { asked })
-      and scene.student.is_moving == (scene.student.trip != @student.trip)
+    moved_as_asked(self, scene, asked)
   }
 
-  // Nobody joins the ring through a standing car.
   claim if result is some(scene) { not scene.has_joined_through_a_car() }
 
-  // A signal toward the kerb switches itself off as she goes on around from an exit that the ring's
-  // arrows let her lane take. No other turn changes her signal.
+  // Passing an exit switches her signal off, and no other turn changes it.
   claim if result is some(scene) {
-    goes_off = @student.signal is :outward
-      and @student.trip.place() is :ring(spot, lane)
-      and (any hour: Hour {
-        (spot + 1) % 24 == 2 * hour and lane < junction.exit_lanes(hour)
-      })
-      and scene.student.trip.place() is :ring(next_spot, _)
-      and next_spot != spot
+    goes_off = passed_exit_signalling(junction, self, scene)
     scene.student.signal == (if goes_off { :off } else { @student.signal })
       and scene.has_signal_switched_off == goes_off
   }
@@ -174,30 +99,55 @@ pub fn Scene.after(self, junction: Junction, move: Move) -> Scene? {
 
   // Nobody is asked to make her a gap until she has stood on her approach for 20 turns in a row.
   claim if result is some(scene) {
-    stood = scene.student.trip == @student.trip and @student.trip.along < 0
+    stood = stood_on_approach(self, scene)
     (scene.turns_stuck == 0 or (stood and scene.turns_stuck == @turns_stuck + 1))
       and every Driver.decide(_, _, _, _, is_asked) returned _ {
         not is_asked or (stood and @turns_stuck >= 20)
       }
   }
 
-  next = try @student.trip.after(junction, move)
+  asked = try @student.trip.after(junction, move)
   var scene = self
-  scene.student.is_moving = move is not :wait and @is_way_clear(next, :student)
-  if scene.student.is_moving { scene.student.trip = next }
-  is_still_stuck = not scene.student.is_moving and @is_stuck(junction)
-  scene.turns_stuck = if is_still_stuck { @turns_stuck + 1 } else { 0 }
-
-  // Any exit does this. If only hers did, the signal would give away where she's going.
-  switches_off =
-    @student.signal is :outward and @student.trip.passes_up_exit(junction, scene.student.trip)
-  if switches_off { scene.student.signal = :off }
-  scene.has_signal_switched_off = switches_off
+  scene.move_student(move, asked)
+  scene.count_turns_stuck(junction, before: self)
+  scene.switch_signal_off_past_exit(junction, before: self)
   scene.give_drivers_a_turn(junction)
   scene
 }
 
+fn Scene.move_student(edit self, move: Move, asked: Trip) {
+  @student.is_moving = move is not :wait and @is_way_clear(asked, :student)
+  if @student.is_moving { @student.trip = asked }
+}
+
+// The count starts again when she moves, or lets a chance go.
+fn Scene.count_turns_stuck(edit self, junction: Junction, before: Scene) {
+  is_still_stuck = not @student.is_moving and before.is_stuck(junction)
+  @turns_stuck = if is_still_stuck { @turns_stuck + 1 } else { 0 }
+}
+
+// Whether she's on her approach, and going ahead would be blocked or marked.
+fn Scene.is_stuck(self, junction: Junction) -> Bool {
+  if @student.trip.along >= 0 { return false }
+  next = @student.trip.after(junction, :ahead) else panic("an approach leads on")
+  not @is_way_clear(next, :student)
+    or not judge.faults(junction, @student, @sightings(), :ahead).is_empty()
+}
+
+// Any exit does this. If only hers did, the signal would give away where she's going.
+fn Scene.switch_signal_off_past_exit(edit self, junction: Junction, before: Scene) {
+  switches_off =
+    @student.signal is :outward and before.student.trip.passes_up_exit(junction, @student.trip)
+  if switches_off { @student.signal = :off }
+  @has_signal_switched_off = switches_off
+}
+
 fn Scene.give_drivers_a_turn(edit self, junction: Junction) {
+  claim @student == old @student and @turns_stuck == old @turns_stuck
+  claim every Driver.decide(_, _, _, seen, is_asked) returned _ {
+    seen == @student.seen() and is_asked == (@turns_stuck > 20)
+  }
+
   @move_drivers(@plans(junction))
   @drivers.retain(driver => driver.car.trip.gone <= approach_lengths)
   for edit driver in @drivers { driver.car.signal = driver.signal(junction) }
@@ -208,6 +158,8 @@ fn Scene.give_drivers_a_turn(edit self, junction: Junction) {
 fn Scene.plans(edit self, junction: Junction) -> List<Trip> {
   @responses.clear()
   sightings = @sightings()
+
+  // The count already has this turn in it, so it's over 20 once she had been stuck for 20 before.
   makes_her_a_gap = @turns_stuck > turns_to_find_a_gap
   var plans = List<Trip>()
   for index, driver in @drivers {
@@ -264,4 +216,26 @@ fn Scene.maybe_add_driver(edit self, junction: Junction) {
   if @is_free(trip.place()) {
     @drivers.push(Driver { car: Car { trip }, exit: junction.exits_from(entry)[number - 1] })
   }
+}
+
+// Whether a car can move on to `next`, which isn't where it is now.
+fn Scene.is_way_clear(self, next: Trip, mover: Mover) -> Bool {
+  not is_in_the_way(@student, next, mover)
+    and not @drivers.any(driver => is_in_the_way(driver.car, next, mover))
+}
+
+// A car is in the way where the move would end. It's also in the way of joining if it's level with
+// the entry in a lane further out, unless it has moved this turn, so that two can join side by
+// side.
+fn is_in_the_way(car: Car, next: Trip, mover: Mover) -> Bool {
+  place = car.trip.place()
+  if place == next.place() { return true }
+
+  // She moves first, so on her move `is_moving` is still about the turn before.
+  has_moved_this_turn = mover is :driver and car.is_moving
+  next.has_just_joined()
+    and place is :ring(spot, lane)
+    and spot == next.spot()
+    and lane < next.lane
+    and not has_moved_this_turn
 }
