@@ -12,18 +12,22 @@ const lengths_to_signal = 3
 
 pub data Driver { car: Car, exit: Hour }
 
-// What a driver did because of the student.
+// What a driver did because of the student. Holding back is told as giving way.
 pub type Response = gave_way | left_a_gap | trusted_signal
 
-// `others` is every other car but the student's. A driver keeps all the rules that she's judged by,
-// and never waits to change lanes, so two drivers can't end up waiting for each other.
-// `makes_her_a_gap` says that she has been kept waiting on her approach for too long.
+// Why a driver waits for her when the rules would let them go. They leave a gap for her signal, and
+// hold back once she has been stuck on her approach for too long.
+type Courtesy = leave_a_gap | hold_back
+
+// The driver's move, and what the sidebar should say of it. `others` is every other car but the
+// student's. A driver keeps all the rules that she's judged by, and never waits to change lanes, so
+// two drivers can't end up waiting for each other.
 pub fn Driver.decide(
   self,
   junction: Junction,
   others: [Sighting],
   student: Sighting,
-  makes_her_a_gap: Bool = false,
+  is_time_to_hold_back: Bool,
 ) -> (Move, Response?) {
   claim judge.faults(junction, @car, others + [student], result.0).is_empty()
 
@@ -35,31 +39,59 @@ pub fn Driver.decide(
   }
 
   options = @useful_moves(junction) + [Move.ahead]
-  move = @first_safe(junction, options, others + [student])
-  next = @car.trip.after(junction, move) else panic("a driver only considers possible moves")
-  if is_asked_for_gap(@car.trip.place(), next.place(), student) { return (:wait, :left_a_gap) }
-  if makes_her_a_gap and would_hold_her_up(junction, @car.trip.place(), next.place(), student) {
-    return (:wait, :gave_way)
+  safe_move = @first_safe(junction, options, others + [student])
+  match @courtesy(junction, safe_move, student, is_time_to_hold_back) {
+    some(:leave_a_gap) => (:wait, :left_a_gap)
+    some(:hold_back) => (:wait, :gave_way)
+    none => (safe_move, @response(junction, options, others, student, safe_move))
   }
-
-  if move is :wait and @first_safe(junction, options, others) is not :wait {
-    return (move, :gave_way)
-  }
-
-  unsignalled = Sighting { ..student, signal: :off }
-  if move != @first_safe(junction, options, others + [unsignalled]) {
-    return (move, :trusted_signal)
-  }
-
-  (move, none)
 }
 
 fn Driver.first_safe(self, junction: Junction, options: [Move], others: [Sighting]) -> Move {
   options.first_where(move => judge.faults(junction, @car, others, move).is_empty()) else :wait
 }
 
+// The driver's reason to wait for her in place of making this move, if they have one.
+fn Driver.courtesy(
+  self,
+  junction: Junction,
+  move: Move,
+  student: Sighting,
+  is_time_to_hold_back: Bool,
+) -> Courtesy? {
+  next = @car.trip.after(junction, move) else panic("a driver only considers possible moves")
+  (from, to) = (@car.trip.place(), next.place())
+  if is_place_to_leave_a_gap(from, to, student) {
+    :leave_a_gap
+  } else if is_time_to_hold_back and is_place_to_hold_back(junction, from, to, student) {
+    :hold_back
+  } else {
+    none
+  }
+}
+
+// What difference she made to the move that the driver chose. It's found by choosing again as if
+// she weren't there, and as if she weren't signalling.
+fn Driver.response(
+  self,
+  junction: Junction,
+  options: [Move],
+  others: [Sighting],
+  student: Sighting,
+  chosen: Move,
+) -> Response? {
+  unsignalled = Sighting { ..student, signal: :off }
+  if chosen is :wait and @first_safe(junction, options, others) is not :wait {
+    :gave_way
+  } else if chosen != @first_safe(junction, options, others + [unsignalled]) {
+    :trusted_signal
+  } else {
+    none
+  }
+}
+
 // Whether the move would draw level with the student, on the side that she's signalling toward.
-fn is_asked_for_gap(from: Place, to: Place, student: Sighting) -> Bool {
+fn is_place_to_leave_a_gap(from: Place, to: Place, student: Sighting) -> Bool {
   offset = match student.signal {
     :off => return false
     :outward => -1
@@ -78,7 +110,7 @@ fn is_asked_for_gap(from: Place, to: Place, student: Sighting) -> Bool {
 // Whether the move would keep the student, or the driver at the head of her queue, from joining.
 // Cars that are already at her road carry on. They can't be stuck behind those that hold back,
 // since a queue from there all the way around the ring would take 22 cars.
-fn would_hold_her_up(junction: Junction, from: Place, to: Place, student: Sighting) -> Bool {
+fn is_place_to_hold_back(junction: Junction, from: Place, to: Place, student: Sighting) -> Bool {
   :approach(her_road, her_lane, _) = student.place else return false
   from != to and match (from, to) {
     // It would come to her road's exit, where she has to start giving way.
@@ -99,7 +131,9 @@ fn Driver.useful_moves(self, junction: Junction) -> List<Move> {
   (exit, goal) = @aim(junction) else return []
   if trip.along == goal { return [:leave] }
 
-  // Without a spiral, a driver may still change lanes to get past a car that's coming in.
+  // A spiral is there to carry a car to its exit, so drivers keep to a lane that does. Elsewhere
+  // they may leave it to get past a car that's coming in. They did that before there were spirals,
+  // and stopping it would change the traffic that each seed gives.
   if junction.has_spiral() and route.lane_leads_to(junction, trip, goal) { return [:ahead] }
 
   is_too_far_in = goal - trip.along <= lengths_to_move_out

@@ -17,8 +17,13 @@ fn from_south(letters: Str, exit: Hour) -> Driver {
   Driver { car: Car { trip: trip_after(crossroads(), letters) }, exit }
 }
 
-fn decision(driver: Driver, student: Sighting) -> (Move, Response?) {
-  driver.decide(crossroads(), [], student)
+// With no other car about, and no call to hold back.
+fn decision(
+  driver: Driver,
+  student: Sighting,
+  junction: Junction = crossroads(),
+) -> (Move, Response?) {
+  driver.decide(junction, [], student, is_time_to_hold_back: false)
 }
 
 test "a driver at the line waits for her, unless she signals to leave there" {
@@ -44,7 +49,7 @@ fn holds_back(entry: Hour, lane: Int, along: Int) -> Bool {
   driver = Driver { car: Car { trip: Trip { ..Trip.start(entry, lane), along } }, exit: entry }
   student = Sighting { place: :approach(6, 1, 2), is_moving: false }
   expect decision(driver, student).0 is not :wait
-  driver.decide(crossroads(), [], student, makes_her_a_gap: true) == (:wait, :gave_way)
+  driver.decide(crossroads(), [], student, is_time_to_hold_back: true) == (:wait, :gave_way)
 }
 
 test holds_back {
@@ -74,7 +79,7 @@ fn way_out_taken(junction: Junction, take driver: Driver) -> Int {
   far_off = Sighting { place: Trip.start(driver.car.trip.entry, 0).place() }
   while not driver.car.trip.has_left() {
     expect driver.car.trip.lap() < 8
-    (move, _) = driver.decide(junction, [], far_off)
+    (move, _) = decision(driver, far_off, junction)
     driver.car.trip = driver.car.trip.after_lawful(junction, move) else panic("it isn't lawful")
   }
 
@@ -108,7 +113,7 @@ test "a driver in a spiral's inner lane stays in it, and signals only to leave" 
   while not driver.car.trip.has_left() {
     along = driver.car.trip.along
     expect driver.signal(corkscrew) == if along >= 13 { :outward } else { :off }
-    (move, _) = driver.decide(corkscrew, [], Sighting { place: :approach(6, 0, 5) })
+    (move, _) = decision(driver, Sighting { place: :approach(6, 0, 5) }, corkscrew)
     expect move == if along == 16 { :leave } else { :ahead }
     driver.car.trip = driver.car.trip.after(corkscrew, move) else panic("there's no road there")
   }
@@ -129,7 +134,7 @@ test "a driver on a spiral waits for a car that's coming in, and doesn't swerve 
     """)
 
   driver = Driver { car: Car { trip: trip_after(junction, "iaaa a aaaa a") }, exit: 0 }
-  expect driver.decide(junction, [], Sighting { place: :approach(9, 0, 1) }) == (:wait, :gave_way)
+  expect decision(driver, Sighting { place: :approach(9, 0, 1) }, junction) == (:wait, :gave_way)
 }
 
 test "a driver doesn't move out toward a spiral's exit on the way to a later one" {
@@ -146,7 +151,7 @@ test "a driver doesn't move out toward a spiral's exit on the way to a later one
     """)
 
   driver = Driver { car: Car { trip: trip_after(junction, "iaaa a aaaa") }, exit: 0 }
-  expect driver.decide(junction, [], Sighting { place: :approach(6, 0, 5) }) == (:ahead, none)
+  expect decision(driver, Sighting { place: :approach(6, 0, 5) }, junction) == (:ahead, none)
 }
 
 // The lengths that a car has to go ahead before it can lawfully leave by the exit, on its first
@@ -171,7 +176,8 @@ test "with a spiral, a driver whose lane leads to their exit keeps to it in any 
     for index, driver in scene.drivers {
       lengths = lengths_by_lane(junction, driver.car.trip, driver.exit) else continue
       others = sightings[..index] + sightings[index + 1..]
-      expect driver.decide(junction, others, scene.student.seen()).0 is :wait | :ahead | :leave
+      (move, _) = driver.decide(junction, others, scene.student.seen(), is_time_to_hold_back: false)
+      expect move is :wait | :ahead | :leave
       is_leaving = lengths <= 3 and driver.car.trip.is_on_ring()
       expect driver.car.signal == if is_leaving { :outward } else { :off }
     }

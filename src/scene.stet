@@ -16,8 +16,8 @@ const max_drivers = 20
 // The other drivers get this many turns before a drive, so that they're spread around the junction.
 const warm_up_turns = 30
 
-// Once she has been stuck on her approach for this many turns, drivers hold back to make her a gap.
-const turns_to_find_a_gap = 20
+// Once she has been stuck on her approach for this many turns, drivers hold back for her.
+const turns_before_holding_back = 20
 
 // The chance that a car arrives in a turn, at a junction with one lane.
 pub table Traffic | arrival_percent: Int {
@@ -97,12 +97,12 @@ pub fn Scene.after(self, junction: Junction, move: Move) -> Scene? {
     every Driver.decide(_, _, _, seen, _) returned _ { seen == scene.student.seen() }
   }
 
-  // Nobody is asked to make her a gap until she has stood on her approach for 20 turns in a row.
+  // Nobody is told to hold back until she has stood on her approach for 20 turns in a row.
   claim if result is some(scene) {
     stood = stood_on_approach(self, scene)
     (scene.turns_stuck == 0 or (stood and scene.turns_stuck == @turns_stuck + 1))
-      and every Driver.decide(_, _, _, _, is_asked) returned _ {
-        not is_asked or (stood and @turns_stuck >= 20)
+      and every Driver.decide(_, _, _, _, is_time_to_hold_back) returned _ {
+        not is_time_to_hold_back or (stood and @turns_stuck >= 20)
       }
   }
 
@@ -144,8 +144,8 @@ fn Scene.switch_signal_off_past_exit(edit self, junction: Junction, before: Scen
 
 fn Scene.give_drivers_a_turn(edit self, junction: Junction) {
   claim @student == old @student and @turns_stuck == old @turns_stuck
-  claim every Driver.decide(_, _, _, seen, is_asked) returned _ {
-    seen == @student.seen() and is_asked == (@turns_stuck > 20)
+  claim every Driver.decide(_, _, _, seen, is_time_to_hold_back) returned _ {
+    seen == @student.seen() and is_time_to_hold_back == (@turns_stuck > 20)
   }
 
   @move_drivers(@plans(junction))
@@ -158,19 +158,20 @@ fn Scene.give_drivers_a_turn(edit self, junction: Junction) {
 fn Scene.plans(edit self, junction: Junction) -> List<Trip> {
   @responses.clear()
   sightings = @sightings()
-
-  // The count already has this turn in it, so it's over 20 once she had been stuck for 20 before.
-  makes_her_a_gap = @turns_stuck > turns_to_find_a_gap
   var plans = List<Trip>()
   for index, driver in @drivers {
     others = sightings[..index] + sightings[index + 1..]
-    (move, response) = driver.decide(junction, others, @student.seen(), makes_her_a_gap)
+    (move, response) = driver.decide(junction, others, @student.seen(), @is_time_to_hold_back())
     if response is some(noticed) { @responses.push_unique(noticed) }
     plans.push(driver.car.trip.after(junction, move) else panic("a driver's move is possible"))
   }
 
   plans
 }
+
+// `turns_stuck` already counts the turn that's being played. So it's over the limit, and not at it,
+// when she had been stuck for that long before this turn and still is.
+fn Scene.is_time_to_hold_back(self) -> Bool { @turns_stuck > turns_before_holding_back }
 
 // A driver can move into the place that another has just left, so a queue moves off together.
 fn Scene.move_drivers(edit self, plans: [Trip]) {
