@@ -2,8 +2,9 @@
 import ./car { Car, Sighting, Signal }
 import ./judge
 import ./junction { Hour, Junction }
+import ./ring { exit_spot, winding }
 import ./route
-import ./trip { Move, Place, Trip, along_at_exit, lap_lengths, winding }
+import ./trip { Move, Place, Trip, along_at_exit }
 
 // A driver starts to move out for an exit, and to signal for it, this many lengths before it. The
 // exit before that one is always at least four lengths back.
@@ -114,7 +115,7 @@ fn is_place_to_hold_back(junction: Junction, from: Place, to: Place, student: Si
   :approach(her_road, her_lane, _) = student.place else return false
   from != to and match (from, to) {
     // It would come to her road's exit, where she has to start giving way.
-    (:ring(_, _), :ring(spot, _)) => (spot + 1) % lap_lengths == 2 * her_road
+    (:ring(_, _), :ring(spot, _)) => spot == exit_spot(her_road)
 
     // It would join beside her, in a lane that she has to cross.
     (:approach(road, lane, _), :ring(_, _)) => road == her_road and lane < her_lane

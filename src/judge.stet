@@ -3,7 +3,8 @@
 import ./car { Car, Sighting, Signal }
 import ./junction { Junction }
 import ./priority { Duty }
-import ./trip { Breach, Move, Trip, lap_lengths }
+import ./ring { lap_lengths }
+import ./trip { Breach, Move, Trip }
 
 pub type Fault = marking(Breach) | stop_line | gave_no_way(Duty)
 

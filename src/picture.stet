@@ -1,9 +1,10 @@
 // Draws a plan of the junction in a terminal's cells. Lines are made of Braille dots, so that they
 // can curve, and so that the picture can be read without colour.
 import extra/tui { Color, Frame, Style }
-import ./junction { Hour, Road, hour_after }
+import ./junction { Hour, Road }
 import ./plan { Plan, Point, nearest, road_lengths }
-import ./trip { Place, lap_lengths, winding }
+import ./ring { exit_spot, hour_of_lines_at, lap_lengths, middle_spot, winding }
+import ./trip { Place }
 
 const grass = Color.numbered(22)
 const tarmac = Color.numbered(236)
@@ -99,7 +100,7 @@ fn Picture.trace_ring(edit self) {
     for lane in 0..junction.lanes - max(opening, 1) {
       depth = F64(lane + 1) - wound
       if depth < 0.0 { continue }
-      if junction.solid[start / 2][lane] {
+      if junction.solid[hour_of_lines_at(start)][lane] {
         @dot(@plan.on_ring(spot, depth), :solid)
       } else if gap <= into < dots_per_length - gap {
         @dot(@plan.on_ring(spot, depth), :broken)
@@ -138,7 +139,7 @@ fn Picture.trace_road(edit self, hour: Hour, road: Road) {
       :ring => if step % 4 < 2 { @dot(@plan.on_road(hour, 0.0, across), :give_way) }
       :stop => @dot(@plan.on_road(hour, 0.0, across), :stop)
       :entering => if entry_lanes > 0 {
-        @dot(@plan.on_ring(F64(2 * hour) + 0.5, across), :give_way)
+        @dot(@plan.on_ring(F64(middle_spot(hour)) + 0.5, across), :give_way)
       }
     }
   }
@@ -181,12 +182,12 @@ fn Picture.draw_ring_arrows(self, edit frame: Frame) {
     for lane in 0..road.exit_lanes {
       must_leave = lane < road.exit_only_lanes
       style = Style { color: if must_leave { amber } else { paint } }
-      @mark(edit frame, :ring(2 * hour_after(hour, -1) + 1, lane), @plan.arrow_to_exit(hour), style)
+      @mark(edit frame, :ring(exit_spot(hour), lane), @plan.arrow_to_exit(hour), style)
     }
 
     for lane in 0..@plan.junction.lanes {
       if @plan.junction.is_hatched(hour, lane) {
-        @mark(edit frame, :ring(2 * hour, lane), "╳╳", Style { color: amber })
+        @mark(edit frame, :ring(middle_spot(hour), lane), "╳╳", Style { color: amber })
       }
     }
   }
@@ -215,7 +216,7 @@ fn Picture.draw_name(edit self, edit frame: Frame, hour: Hour, road: Road, is_wa
   }
 
   number = if @plan.junction.exit_number(@plan.entry, hour) is some(n) { "{n}" } else { "×" }
-  sign = @plan.on_ring(F64(2 * hour), F64(@plan.junction.lanes) + 0.8).cell()
+  sign = @plan.on_ring(F64(middle_spot(hour)), F64(@plan.junction.lanes) + 0.8).cell()
   frame.put(@origin.0 + sign.0 - 1, @origin.1 + sign.1, " {number} ", Style { ..style, bold: true })
 
   (column, row) = @plan.on_road(hour, 1.0, -F64(road.exit_lanes) - 0.5).cell()

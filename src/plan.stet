@@ -3,7 +3,8 @@
 // downward.
 import math { tau }
 import ./junction { Hour, Junction, approach_lengths, hour_after }
-import ./trip { Place, lap_lengths }
+import ./ring { lap_lengths, middle_spot }
+import ./trip { Place }
 
 pub const lane_width = 2.0
 
@@ -45,19 +46,19 @@ pub fn Plan.on_ring(self, spot: F64, depth: F64) -> Point {
 // `lengths` is from the ring. `across` is in lanes from the road's centre line, and is positive on
 // the side that leads in.
 pub fn Plan.on_road(self, hour: Hour, lengths: F64, across: F64) -> Point {
-  @turned(F64(2 * hour), @outer_radius + lengths * @car_length(hour), across * lane_width)
+  @turned(F64(middle_spot(hour)), @outer_radius + lengths * @car_length(hour), across * lane_width)
 }
 
 // A car takes one row, or three columns, whichever way its road runs.
 fn Plan.car_length(self, hour: Hour) -> F64 {
-  direction = @turned(F64(2 * hour), 1.0, 0.0)
+  direction = @turned(F64(middle_spot(hour)), 1.0, 0.0)
   1.0 / max(direction.x.abs() / 1.5, direction.y.abs())
 }
 
 // The point that's `out` from the island toward a spot, and then `onward` in the way that the
 // ring's traffic goes there.
 fn Plan.turned(self, spot: F64, out: F64, onward: F64) -> Point {
-  angle = (spot - F64(2 * @entry)) * tau / F64(lap_lengths)
+  angle = (spot - F64(middle_spot(@entry))) * tau / F64(lap_lengths)
   x = out * angle.sin() + onward * angle.cos()
   Point {
     x: if @junction.side is :left { -x } else { x },
@@ -81,13 +82,13 @@ pub fn Plan.centre_of(self, place: Place) -> Point {
 pub fn Plan.heading(self, place: Place) -> Str {
   match place {
     :ring(spot, _) => arrow_toward(@turned(F64(spot), 0.0, 1.0))
-    :approach(hour, _, _) => arrow_toward(@turned(F64(2 * hour), -1.0, 0.0))
+    :approach(hour, _, _) => arrow_toward(@turned(F64(middle_spot(hour)), -1.0, 0.0))
     :away(hour, _, _) => @arrow_to_exit(hour)
   }
 }
 
 pub fn Plan.arrow_to_exit(self, hour: Hour) -> Str {
-  arrow_toward(@turned(F64(2 * hour), 1.0, 0.0))
+  arrow_toward(@turned(F64(middle_spot(hour)), 1.0, 0.0))
 }
 
 fn arrow_toward(direction: Point) -> Str {
@@ -102,8 +103,8 @@ pub const road_lengths = F64(approach_lengths) + 1.4
 pub fn Plan.is_on_a_road(self, point: Point) -> Bool {
   for hour in 0..12 {
     if @junction.roads[hour] is none { continue }
-    out = point.dot(@turned(F64(2 * hour), 1.0, 0.0))
-    across = point.dot(@turned(F64(2 * hour), 0.0, 1.0)) / lane_width
+    out = point.dot(@turned(F64(middle_spot(hour)), 1.0, 0.0))
+    across = point.dot(@turned(F64(middle_spot(hour)), 0.0, 1.0)) / lane_width
     is_beside =
       -F64(@junction.exit_lanes(hour)) - 0.01 < across < F64(@junction.entry_lanes(hour)) + 0.01
     if is_beside and 0.0 < out <= @outer_radius + road_lengths * @car_length(hour) { return true }

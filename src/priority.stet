@@ -4,7 +4,8 @@ part priority_proofs
 
 import ./car { Car, Sighting }
 import ./junction { Hour, Junction, Lane, max_lanes }
-import ./trip { Move, Place, Spot, Trip, lap_lengths, winding }
+import ./ring { Spot, exit_hour_at, lap_lengths, middle_spot, winding }
+import ./trip { Move, Place, Trip }
 
 // The traffic that a driver has to give way to.
 pub type Duty =
@@ -64,7 +65,7 @@ fn ring_goes_first(
 // The ring gives way in the middle of the road's mouth, to cars that are about to join or cross it.
 fn entry_goes_first(junction: Junction, spot: Spot, lane: Lane, other: Sighting) -> Bool {
   :approach(hour, other_lane, lengths) = other.place else return false
-  spot == 2 * hour
+  spot == middle_spot(hour)
     and junction.gives_priority_to_entering(hour)
     and other_lane >= lane
     and lengths <= 2
@@ -87,8 +88,8 @@ fn is_close_on_ring(
 
   // A car that's beside her on the island's side has to cross her path to turn off.
   turns_away = (behind > 0 or (behind == 0 and new_lane < lane))
-    and other_spot % 2 == 1
-    and takes_exit(junction, (other_spot + 1) / 2 % 12, other)
+    and exit_hour_at(other_spot) is some(hour)
+    and takes_exit(junction, hour, other)
 
   // Where the car's lane lies when it's level with her.
   level_lane = match behind {
@@ -104,9 +105,9 @@ fn is_close_on_ring(
 // that's level with her. That car takes her for leaving, so it won't give way.
 fn blocks_way_out(junction: Junction, spot: Spot, lane: Lane, other: Sighting) -> Bool {
   :ring(other_spot, other_lane) = other.place else return false
-  spot % 2 == 1
+  exit_hour_at(spot) is some(hour)
     and other_spot == spot
-    and junction.roads[(spot + 1) / 2 % 12] is some(road)
+    and junction.roads[hour] is some(road)
     and lane < road.exit_only_lanes
     and lane < other_lane < road.exit_lanes
 }

@@ -1,12 +1,7 @@
 // One car's way through a junction: where each move takes it, and which marking a move would break.
 // Other traffic plays no part here.
-import ./junction { Hour, Junction, Lane, LaneCount, approach_lengths, hour_after, hours_between }
-
-// Each lane of the ring holds two cars to the hour. The road at hour h has its exit at spot 2h - 1,
-// its middle at 2h and its entry at 2h + 1.
-pub const lap_lengths = 24
-
-pub type Spot = Int where 0 <= it < lap_lengths
+import ./junction { Hour, Junction, Lane, approach_lengths, hour_after, hours_between }
+import ./ring { Spot, entry_spot, exit_hour_at, hour_at, hour_of_lines_at, lap_lengths, winding }
 
 // Every move but `wait` goes forward by one length. `outward` and `inward` also change lanes,
 // toward the kerb and away from it. `ahead` keeps to the lane, even where that spirals outward.
@@ -46,11 +41,11 @@ pub fn Trip.lap(self) -> Int {
 }
 
 pub fn Trip.spot(self) -> Spot {
-  (2 * @entry + 1 + @along.floor_mod(lap_lengths)) % lap_lengths
+  (entry_spot(@entry) + @along.floor_mod(lap_lengths)) % lap_lengths
 }
 
 // The hour whose exit or middle the car is at.
-pub fn Trip.hour(self) -> Hour { (@spot() + 1) / 2 % 12 }
+pub fn Trip.hour(self) -> Hour { hour_at(@spot()) }
 
 pub fn Trip.place(self) -> Place {
   if @along < 0 { return :approach(@entry, @lane, -@along) }
@@ -63,11 +58,6 @@ pub fn along_at_exit(entry: Hour, exit: Hour, lap: Int) -> Int {
   claim (2 * entry + 1 + result + 1).floor_mod(lap_lengths) == 2 * exit
 
   2 * (hours_between(entry, exit) - 1) + lap * lap_lengths
-}
-
-// How many lanes nearer the kerb the ring's lanes wind, between this spot and the next.
-pub fn winding(junction: Junction, spot: Spot) -> LaneCount {
-  if spot % 2 == 1 { junction.spiral_lanes((spot + 1) / 2 % 12) } else { 0 }
 }
 
 // How many exits the car has driven past on this lap.
@@ -120,7 +110,7 @@ pub fn Trip.is_at_exit(self, junction: Junction) -> Bool {
     }
   }
 
-  @is_on_ring() and @spot() % 2 == 1 and junction.has_exit(@hour())
+  @is_on_ring() and exit_hour_at(@spot()) is some(hour) and junction.has_exit(hour)
 }
 
 // Whether going on to `next` carries the car past an exit that its lane may or must take.
@@ -208,7 +198,7 @@ pub fn Trip.breach(self, junction: Junction, move: Move) -> Breach? {
 
 // Whether the line on the island's side of `lane` is solid for the next length.
 fn Trip.is_line_solid(self, junction: Junction, lane: Lane) -> Bool {
-  if @along >= 0 { return junction.solid[@spot() / 2][lane] }
+  if @along >= 0 { return junction.solid[hour_of_lines_at(@spot())][lane] }
   junction.roads[@entry] is some(road) and @along >= -1 - road.solid_lengths
 }
 

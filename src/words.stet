@@ -3,6 +3,7 @@ import ./car { Signal }
 import ./driver { Response }
 import ./judge { Fault }
 import ./junction { Hour, Junction, Lane }
+import ./ring { middle_spot }
 import ./route
 import ./trip { Move, Trip }
 
@@ -73,7 +74,8 @@ pub fn markings(junction: Junction, trip: Trip) -> List<Text> {
   } else if trip.is_at_exit(junction) {
     lines.push("Here: {exit_name(junction, trip.entry, trip.hour())}.")
     lines.push(leaving(junction, trip))
-  } else if trip.spot() % 2 == 0 and junction.gives_priority_to_entering(trip.hour()) {
+  } else if trip.spot() == middle_spot(trip.hour())
+      and junction.gives_priority_to_entering(trip.hour()) {
     lines.push("Here: give way to cars coming in.")
   }
 
