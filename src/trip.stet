@@ -132,7 +132,7 @@ pub fn Trip.after(self, junction: Junction, move: Move) -> Trip? {
     :ahead if @has_left() => Trip { ..self, gone: @gone + 1 }
     :ahead if @must_leave(junction) => @after_leaving(junction)
     :ahead if @along < 0 => Trip { ..self, along: @along + 1 }
-    :ahead => Trip { ..self, lane: @lane - winding(junction, @spot()), along: @along + 1 }
+    :ahead => @after_following(junction, @lane)
     :outward => @after_changing(junction, try Lane.of(@lane - 1))
     :inward => @after_changing(junction, try Lane.of(@lane + 1))
     :leave => @after_leaving(junction)
@@ -179,8 +179,12 @@ fn Trip.after_changing(self, junction: Junction, lane: Lane) -> Trip? {
   }
 
   if lane >= junction.lanes or @lane_ends(junction, lane) { return none }
+  @after_following(junction, lane)
+}
 
-  // She ends up wherever that lane goes from here.
+// One length on around the ring, wherever that lane goes from here. It's `inline` because the
+// proof of `route.lane_end` doesn't get through a call.
+inline fn Trip.after_following(self, junction: Junction, lane: Lane) -> Trip {
   Trip { ..self, lane: lane - winding(junction, @spot()), along: @along + 1 }
 }
 
