@@ -32,7 +32,8 @@ pub fn App.new(take junctions: List<Junction>, seed: u32) -> App {
 }
 
 pub fn App.start_drive(edit self) {
-  @drive = Drive.new(@setup.junction(), @setup.entry, @setup.exit, @setup.traffic, @seed)
+  choices = @setup.choices
+  @drive = Drive.new(@setup.junction(), choices.entry, choices.exit, choices.traffic, @seed)
   @kept_choices = none
   @seed += 1
   @refused = none
@@ -43,13 +44,15 @@ pub fn App.is_away_from_drive(self) -> Bool { @kept_choices is not none }
 pub fn App.go_to_first_screen(edit self) {
   claim identical(@drive, old @drive) and @refused == old @refused
 
-  @kept_choices = @setup.choices()
+  @kept_choices = @setup.choices
 }
 
 pub fn App.return_to_drive(edit self) {
   claim identical(@drive, old @drive) and @refused == old @refused and not @is_away_from_drive()
 
-  if @kept_choices.take() is some(choices) { @setup.restore(choices) }
+  if @kept_choices.take() is some(choices) and @drive is some(drive) {
+    @setup.restore(choices, drive.junction.side)
+  }
 }
 
 pub fn App.play(edit self, move: Move) {

@@ -37,7 +37,8 @@ spec fn App.looks_like(self, other: App) -> Bool {
 // same things. They meet the same traffic, and are marked alike.
 pub fn exit_stays_hidden(take one: App, take other: App, actions: [Action]) -> ProofOnly<Bool> {
   proved require identical(one.setup.junction(), other.setup.junction()) and one.seed == other.seed
-  proved require one.setup.entry == other.setup.entry and one.setup.traffic == other.setup.traffic
+  proved require one.setup.choices.entry == other.setup.choices.entry
+    and one.setup.choices.traffic == other.setup.choices.traffic
   claim result
 
   one.start_drive()

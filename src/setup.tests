@@ -9,14 +9,16 @@ test "she's offered every exit that the arrows show, and none that starts out of
   if seed % 2 == 0 { setup.swap_side() }
   junction = copy setup.junction()
   for _ in junction.entries() {
+    entry = setup.choices.entry
     var offered = Set<Int>()
-    for _ in junction.exits_from(setup.entry) {
-      expect Drive.new(junction, setup.entry, setup.exit, :empty, 0).outlook() is :this_lap
-      offered.add(junction.exit_number(setup.entry, setup.exit) else panic("it isn't an exit"))
+    for _ in junction.exits_from(entry) {
+      exit = setup.choices.exit
+      expect Drive.new(junction, entry, exit, :empty, 0).outlook() is :this_lap
+      offered.add(junction.exit_number(entry, exit) else panic("it isn't an exit"))
       setup.next_exit()
     }
 
-    expect junction.road(setup.entry).arrows.join([]).all(number => offered.has(number))
+    expect junction.road(entry).arrows.join([]).all(number => offered.has(number))
     setup.next_entry()
   }
 }

@@ -4,21 +4,17 @@ import ./app { App }
 import ./layout
 import ./picture { Picture }
 import ./plan { Plan }
-import ./setup { Setup }
+import ./setup { Choices, Setup }
 import ./words
 
-const keys = [("↑↓", "junction"), ("Enter", "drive"), ("?", "help"), ("q", "quit")]
-
-const keys_with_drive = [
-  ("↑↓", "junction"),
-  ("Enter", "drive"),
-  ("b", "back to your drive"),
-  ("?", "help"),
-  ("q", "quit"),
-]
+fn keys(has_drive: Bool) -> List<(Str, Str)> {
+  var listed: List<(Str, Str)> = [("↑↓", "junction"), ("Enter", "drive")]
+  if has_drive { listed.push(("b", "back to your drive")) }
+  listed + [("?", "help"), ("q", "quit")]
+}
 
 pub fn show(edit app: App) {
-  layout.screen(if app.is_away_from_drive() { keys_with_drive[..] } else { keys[..] }, () => {
+  layout.screen(keys(has_drive: app.drive is not none), () => {
     preview(app.setup)
     layout.sidebar(() => {
       ui.label("Once More Around", style: layout.heading)
@@ -36,28 +32,30 @@ pub fn show(edit app: App) {
 }
 
 fn preview(setup: Setup) {
+  Choices { entry, exit, .. } = setup.choices
   ui.canvas((edit frame) => {
-    var picture =
-      Picture.new(Plan.new(setup.junction(), setup.entry), frame, [:approach(setup.entry, 0, 3)])
-    picture.draw_junction(edit frame, setup.exit)
+    var picture = Picture.new(Plan.new(setup.junction(), entry), frame, [:approach(entry, 0, 3)])
+    picture.draw_junction(edit frame, exit)
   })
 }
 
 fn junction_list(edit setup: Setup) {
   count = setup.junctions.size
-  selected = ui.list("junctions", count, setup.selected, height: :at_most(8), item: index => {
+  current = setup.choices.selected
+  selected = ui.list("junctions", count, current, height: :at_most(8), item: index => {
     ui.label(" {setup.junctions[index].name}")
   })
 
-  if selected != setup.selected { setup.select(selected) }
+  if selected != current { setup.select(selected) }
 }
 
 fn choices(edit setup: Setup) {
   junction = setup.junction()
-  layout.key_line("f", "From {junction.road(setup.entry).name}")
-  layout.key_line("e", "Take {words.exit_name(junction, setup.entry, setup.exit)}")
+  Choices { entry, exit, traffic, .. } = setup.choices
+  layout.key_line("f", "From {junction.road(entry).name}")
+  layout.key_line("e", "Take {words.exit_name(junction, entry, exit)}")
   layout.key_line("s", "Drive on the {junction.side}")
-  layout.key_line("t", "Traffic: {setup.traffic}")
+  layout.key_line("t", "Traffic: {traffic}")
 
   if ui.is_pressed(:char('f')) { setup.next_entry() }
   if ui.is_pressed(:char('e')) { setup.next_exit() }
