@@ -7,21 +7,22 @@ import ./review { Review }
 import ./setup { Choices, Setup }
 import ./trip { Move }
 
+pub type Screen = first | driving | reviewing(Review)
+
 pub type HelpPage = picture | rules | spirals
 
 pub type App {
   pub setup: Setup,
   // The traffic of the next drive comes from this.
   seed: Int,
-  // None until she starts her first.
+  pub screen: Screen = :first,
+  // None until she starts her first. It's kept while she's on another screen.
   pub readonly drive: Drive? = none,
-  // While she has left the drive for the first screen, the choices that it was started with.
-  kept_choices: Choices? = none,
-  // While there's a review, it's shown in place of the drive.
-  pub review: Review? = none,
+  // The choices that the drive was started with.
+  drive_choices: Choices? = none,
   // The last key's move, if it had no road to go to.
   pub readonly refused: Move? = none,
-  // None while the help is closed.
+  // The help opens on top of any screen. It's none while that's closed.
   pub help: HelpPage? = none,
 }
   // Once she has started a drive, she always has one.
@@ -34,25 +35,27 @@ pub fn App.new(take junctions: List<Junction>, seed: u32) -> App {
 pub fn App.start_drive(edit self) {
   choices = @setup.choices
   @drive = Drive.new(@setup.junction(), choices.entry, choices.exit, choices.traffic, @seed)
-  @kept_choices = none
+  @drive_choices = choices
+  @screen = :driving
   @seed += 1
   @refused = none
 }
 
-pub fn App.is_away_from_drive(self) -> Bool { @kept_choices is not none }
-
 pub fn App.go_to_first_screen(edit self) {
   claim identical(@drive, old @drive) and @refused == old @refused
 
-  @kept_choices = @setup.choices
+  @screen = :first
 }
 
+// Does nothing until she has started a drive.
 pub fn App.return_to_drive(edit self) {
-  claim identical(@drive, old @drive) and @refused == old @refused and not @is_away_from_drive()
+  claim identical(@drive, old @drive) and @refused == old @refused
+  claim if @drive is not none { @screen is :driving }
 
-  if @kept_choices.take() is some(choices) and @drive is some(drive) {
-    @setup.restore(choices, drive.junction.side)
-  }
+  drive = @drive else return
+  choices = @drive_choices else panic("a drive is started with choices")
+  @setup.restore(choices, drive.junction.side)
+  @screen = :driving
 }
 
 pub fn App.play(edit self, move: Move) {
@@ -75,17 +78,22 @@ pub fn App.signal(edit self, side: Side) {
 }
 
 pub fn App.open_review(edit self) {
-  claim identical(self, App { ..old self, review: @review })
-  claim if @drive is some(drive) { @review is some(review) and identical(review.drive, drive) }
+  claim identical(self, App { ..old self, screen: @screen })
+  claim if @drive is some(drive) {
+    @screen is :reviewing(review) and identical(review.drive, drive)
+  }
 
-  if @drive is some(drive) { @review = Review.new(drive) }
+  if @drive is some(drive) { @screen = :reviewing(Review.new(drive)) }
 }
+
+pub fn App.close_review(edit self) { @screen = :driving }
 
 // Gives her the wheel at the moment that the review is showing.
 pub fn App.try_again(edit self) {
-  claim @review is none and identical(@setup, old @setup) and @seed == old @seed
-  claim if old @review is some(review) {
-    @drive is some(drive)
+  claim @screen is not :reviewing(_) and identical(@setup, old @setup) and @seed == old @seed
+  claim if old @screen is :reviewing(review) {
+    @screen is :driving
+      and @drive is some(drive)
       and identical(drive.scene, review.scene())
       and identical(drive.turns, review.drive.turns[..review.turn])
       and identical(drive.junction, review.drive.junction)
@@ -94,9 +102,10 @@ pub fn App.try_again(edit self) {
     identical(self, old self)
   }
 
-  review = @review.take() else return
+  :reviewing(review) = @screen else return
   var drive = review.drive
   drive.rewind(review.turn)
   @drive = drive
+  @screen = :driving
   @refused = none
 }

@@ -22,7 +22,7 @@ test "trying again gives her the moment on the screen, with its signal and its t
   expect app.driving().fault_count() > 0 and app.refused == :leave
 
   app.open_review()
-  edit review = app.review else panic("the review is open")
+  :reviewing(review) = edit app.screen else panic("the review is open")
   review.select(review.topics.size - 1)
   for _ in 0..3 { review.step_forward() }
   app.try_again()

@@ -11,7 +11,7 @@ pub fn App.act(edit self, action: Action) {
     :signal(side) => @signal(side)
     :try_again(turn) => {
       @open_review()
-      if edit @review is some(review) { step_to(edit review, turn) }
+      if edit @screen is :reviewing(review) { step_to(edit review, turn) }
       @try_again()
     }
   }

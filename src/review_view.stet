@@ -41,7 +41,7 @@ pub fn show(edit review: Review) {
 
 pub fn handle_keys(edit app: App) {
   if ui.is_pressed(:char('t')) { app.try_again() }
-  if ui.is_pressed(:escape) { app.review = none }
+  if ui.is_pressed(:escape) { app.close_review() }
 }
 
 fn topic_list(edit review: Review) {

@@ -115,6 +115,11 @@ test "the review shows her signal as it was, and trying again restores it" {
 
 // Who had priority
 
+fn Sitting.review(self) -> read Review {
+  :reviewing(review) = @app.screen else panic("the review isn't open")
+  review
+}
+
 // The car in front of each ! in the picture.
 fn Sitting.picked_out(self) -> List<Text> {
   @text().lines().flat_map(line => {
@@ -142,8 +147,8 @@ test "at Dike Turbo, she gives way to the inner lane, and the review picks out t
   expect sitting.picked_out() == []
 
   sitting.press("r v >>>")
-  expect sitting.app.review?.cars_wronged() == [Sighting { place: :ring(11, 1) }]
-  expect sitting.app.review?.scene().drivers.size == 2 and sitting.picked_out() == ["→ "]
+  expect sitting.review().cars_wronged() == [Sighting { place: :ring(11, 1) }]
+  expect sitting.review().scene().drivers.size == 2 and sitting.picked_out() == ["→ "]
   expect sitting.frame.runs().join([]).any(run => run.text == "!" and run.style.reverse)
   expect sitting.sidebar()
     .contains("You didn't give way to a car on the ring. ! marks who had priority.")
@@ -168,7 +173,7 @@ test "where the ring goes first, a car across her way in stops her and she's mar
   sitting.press("r >>>")
   expect sitting.sidebar().contains("Turn 5: a car was in your way.")
   expect sitting.picked_out().size == 1
-  expect sitting.app.review?.cars_wronged() == [Sighting { place: :ring(13, 0) }]
+  expect sitting.review().cars_wronged() == [Sighting { place: :ring(13, 0) }]
 }
 
 test "on each turn, the review picks out just the cars that she's marked for" (seed: u32) {
@@ -188,7 +193,7 @@ test "on each turn, the review picks out just the cars that she's marked for" (s
         .any(fault => fault is :gave_no_way(_))
     })
 
-    expect sitting.app.review?.cars_wronged() == wronged
+    expect sitting.review().cars_wronged() == wronged
     expect sitting.picked_out().size == wronged.size
     expect wronged.is_empty() == not turn.faults.any(fault => fault is :gave_no_way(_))
     for fault in turn.faults { expect sitting.sidebar().contains(words.fault(fault)) }

@@ -7,15 +7,18 @@ import ./review_view
 import ./setup_view
 
 pub fn show(edit app: App) {
-  if edit app.review is some(review) {
-    review_view.show(edit review)
-    review_view.handle_keys(edit app)
-  } else if app.drive is some(drive) and not app.is_away_from_drive() {
-    drive_view.show(drive, app.refused)
-    is_over = drive.is_over()
-    drive_view.handle_keys(edit app, is_over)
-  } else {
-    setup_view.show(edit app)
+  match edit app.screen {
+    :first => setup_view.show(edit app)
+    :driving => {
+      drive = app.drive else panic("she only comes to this screen with a drive")
+      drive_view.show(drive, app.refused)
+      is_over = drive.is_over()
+      drive_view.handle_keys(edit app, is_over)
+    }
+    :reviewing(review) => {
+      review_view.show(edit review)
+      review_view.handle_keys(edit app)
+    }
   }
 
   if ui.is_pressed(:char('q')) { ui.quit() }

@@ -11,6 +11,6 @@ test "no keys make the view panic, on a screen of any size" (
     events = sitting.session.active_events()
     sitting.session.send_event(events[choice % events.size])
     sitting.let_pass(500ms)
-    expect sitting.app.review is none or sitting.app.drive is not none
+    expect sitting.app.screen is :first or sitting.app.drive is not none
   }
 }
