@@ -35,7 +35,11 @@ spec fn App.looks_like(self, other: App) -> Bool {
 
 // Two students choose the same junction, entry and traffic, with any two exits, and then do the
 // same things. They meet the same traffic, and are marked alike.
-pub fn exit_stays_hidden(take one: App, take other: App, actions: [Action]) -> ProofOnly<Bool> {
+pub fn whole_drive_ignores_exit(
+  take one: App,
+  take other: App,
+  actions: [Action],
+) -> ProofOnly<Bool> {
   proved require identical(one.setup.junction(), other.setup.junction()) and one.seed == other.seed
   proved require one.setup.choices.entry == other.setup.choices.entry
     and one.setup.choices.traffic == other.setup.choices.traffic

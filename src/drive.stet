@@ -214,8 +214,13 @@ pub spec fn Drive.looks_like(self, other: Drive) -> Bool {
     }
 }
 
-// Two drives that differ only in her exit have the same traffic and the same faults after any move.
-pub fn exit_stays_hidden(take one: Drive, take other: Drive, move: Move) -> ProofOnly<Bool> {
+// From the same moment, a move meets the same traffic and gets the same faults, whatever her exit
+// is and however she came there. app_proofs.stet covers whole drives, but only with the same past.
+pub fn one_turn_ignores_exit_and_past(
+  take one: Drive,
+  take other: Drive,
+  move: Move,
+) -> ProofOnly<Bool> {
   require not one.is_over()
   proved require identical(one.junction, other.junction) and identical(one.scene, other.scene)
   claim result

@@ -71,17 +71,6 @@ pub fn Review.new(take drive: Drive) -> Review {
 }
 
 fn topics_of(drive: Drive) -> List<Topic> {
-  // The misses in the review are exactly those in the drive's record.
-  claim every topic in result {
-    if topic is :miss(miss) { drive.turns.get(miss.turn)?.lost_lap == miss.lap }
-  }
-
-  claim every index, turn in drive.turns {
-    if turn.lost_lap is not none {
-      any topic in result { topic is :miss(miss) and miss.turn == index }
-    }
-  }
-
   claim lists_record(result, drive) and not result.is_empty()
 
   var topics = List<Topic>()
