@@ -10,7 +10,8 @@ import ./samples {
 const west = 9
 const east = 3
 
-fn driven(junction: Junction, exit: Hour, letters: Str) -> Drive {
+// A drive from 6 o'clock on empty roads, with these moves made.
+pub fn driven(junction: Junction, exit: Hour, letters: Str) -> Drive {
   var drive = Drive.new(junction, 6, exit, :empty, 0)
   for move in moves(letters) { expect drive.play(move) }
   drive

@@ -1,22 +1,17 @@
 import random
-import ./samples { crossroads, invented, moves }
+import ./samples { crossroads, invented }
 import ./trip { Move }
 
 // She's asked for the third exit, which needs the inner lane and then a move outward.
 fn review_of(letters: Str, exit: Int = 3) -> Review {
-  var drive = Drive.new(crossroads(), 6, exit, :empty, 0)
-  for move in moves(letters) { expect drive.play(move) }
-  Review.new(drive)
-}
-
-fn Review.play_to_end(edit self) {
-  while @is_playing { @play_on() }
+  Review.new(drive.driven(crossroads(), exit, letters))
 }
 
 test "the review goes back to the choice of lane, long before she passed her exit" {
   var review = review_of("aaaa a aaaa aaaaaa aaaaaa aa")
   expect review.topics == [:miss(Miss { turn: 1, lap: 0, left_lane_at: none }), :whole_drive]
-  review.play_to_end()
+  expect review.is_playing and review.selected == 0
+  review = replayed(review, 0)
   expect review.scene().student.trip.place() == :approach(6, 0, 4)
   expect review.open_way()[0].place() == :approach(6, 1, 3)
   expect review.open_way().last()?.place() == :away(3, 0, 1)
@@ -26,10 +21,9 @@ test "the review goes back to the choice of lane, long before she passed her exi
 }
 
 test "if she left a lane that led to her exit, the replay starts before that" {
-  var review = review_of("aaaa a i aaa a", exit: 9)
+  review = review_of("aaaa a i aaa a", exit: 9)
   expect review.topic() == :miss(Miss { turn: 8, lap: 0, left_lane_at: 5 }) and review.turn == 2
-  review.play_to_end()
-  expect review.turn == 8
+  expect review.is_playing and replayed(review, review.selected).turn == 8
 }
 
 test "a second miss isn't traced back to the move that caused the first" {
@@ -57,8 +51,8 @@ test "faults are listed in order, and a clean drive has just its replay" {
   expect review_of("iaa o").topics[1..] == [:faults(3), :whole_drive]
 
   var clean = review_of("aaaa a aaaa l", exit: 9)
-  expect clean.topics == [:whole_drive]
-  clean.play_to_end()
+  expect clean.topics == [:whole_drive] and clean.is_playing
+  clean = replayed(clean, 0)
   clean.step_forward()
   expect clean.turn == 10 and clean.scene().student.trip.has_left()
 }
@@ -96,9 +90,8 @@ test "whenever her exit is out of reach, the review has the move that lost it" (
   }
 
   for index in 0..review.topics.size {
-    review.select(index)
+    review = replayed(review, index)
     :miss(miss) = review.topic() else continue
-    review.play_to_end()
     end = review.open_way().last() else panic("there was no way before the move")
     expect end.has_left() and end.hour() == exit and end.lap() == miss.lap
     expect review.better_move() is some(move) and move != drive.turns[miss.turn].move
