@@ -220,53 +220,68 @@ test "after a rewind, the same moves meet the same traffic" (seed: u16) {
   expect drive.scene.drivers == first_time.scene.drivers and drive.trip() == first_time.trip()
 }
 
-// Whether the move would take her on past an exit that she's signalling for, and her lane may take.
-fn would_pass_signalling(drive: Drive, move: Move) -> Bool {
-  :ring(spot, lane) = drive.trip().place() else return false
-  drive.scene.student.signal is :outward
+// Where every car went, how it signalled and what she was marked for, in a random drive through
+// busy traffic from each road. `before_move` may act just before each of her moves.
+fn random_drives(junction: Junction, seed: Int, before_move: fn(edit Drive, Move)) -> Text {
+  var record = ""
+  for entry in junction.entries() {
+    var drive = Drive.new(junction, entry, junction.exits_from(entry)[0], :busy, seed)
+    var rng = random.new(seed)
+    while not drive.is_over() and drive.turns.size < 60 {
+      if rng.chance(0.2) { drive.signal(Signal.all[rng.below(3)]) }
+      move = [Move.wait, :ahead, :ahead, :outward, :inward][rng.below(5)]
+      before_move(edit drive, move)
+      was_played = drive.play(move)
+      record.add("{was_played} {drive.scene.student.seen()} {drive.scene.sightings()}\n")
+    }
+
+    record.add("{drive.turns.map(turn => turn.faults)}\n")
+  }
+
+  record
+}
+
+fn do_nothing(edit _drive: Drive, _move: Move) {}
+
+fn forty_junctions(has_spiral: Bool) -> List<Junction> {
+  List.filled_by(40, seed => invented_with(u32(seed), has_spiral))
+}
+
+fn fingerprint(junctions: [Junction]) -> Text {
+  var record = ""
+  for seed, junction in junctions { record.add(random_drives(junction, seed, do_nothing)) }
+  codec.hex(sha256.sha256(record))[..16]
+}
+
+// These only change along with a rule of the traffic.
+test "a seed goes on giving the same moves, faults and traffic" {
+  set_time_limit(120s)
+  expect fingerprint(examples.all()) == "d6aef91d7a06222f"
+  expect fingerprint(forty_junctions(has_spiral: false)) == "6aaa51f7a556eea5"
+  expect fingerprint(forty_junctions(has_spiral: true)) == "0db303f82844bb9e"
+}
+
+// Cancels her signal if the move would take her on past an exit that she's signalling for, and her
+// lane may take.
+fn cancel_by_hand(edit drive: Drive, move: Move) {
+  :ring(spot, lane) = drive.trip().place() else return
+  would_pass_signalling = drive.scene.student.signal is :outward
     and spot % 2 == 1
     and lane < drive.junction.exit_lanes((spot + 1) / 2 % 12)
     and drive.trip().after(drive.junction, move) is some(next)
     and next.is_on_ring()
     and drive.scene.is_free(next.place())
+  if would_pass_signalling { drive.signal(:off) }
 }
 
-// Sums up where every car went, how it signalled and what she was marked for, in random drives
-// through busy traffic. She may cancel her signal herself before she passes an exit.
-fn fingerprint(junctions: [Junction], cancels_by_hand: Bool) -> Text {
-  var record = ""
-  for seed, junction in junctions {
-    for entry in junction.entries() {
-      var drive = Drive.new(junction, entry, junction.exits_from(entry)[0], :busy, seed)
-      var rng = random.new(seed)
-      while not drive.is_over() and drive.turns.size < 60 {
-        if rng.chance(0.2) { drive.signal(Signal.all[rng.below(3)]) }
-        move = [Move.wait, :ahead, :ahead, :outward, :inward][rng.below(5)]
-        if cancels_by_hand and would_pass_signalling(drive, move) { drive.signal(:off) }
-        was_played = drive.play(move)
-        record.add("{was_played} {drive.scene.student.seen()} {drive.scene.sightings()}\n")
-      }
-
-      record.add("{drive.turns.map(turn => turn.faults)}\n")
-    }
-  }
-
-  codec.hex(sha256.sha256(record))[..16]
-}
-
-// A seed has to go on giving the same drive, so these only change along with a rule of the traffic.
-test "a drive keeps its moves, faults and seeded traffic, whoever switches the signal off" {
+test "a drive is the same whether her signal switches itself off or she cancels it by hand" {
   set_time_limit(120s)
-  by_hand = each(true, false)
-  expect fingerprint(examples.all(), by_hand) == "d6aef91d7a06222f"
-  expect fingerprint(
-    List.filled_by(40, seed => invented_with(u32(seed), has_spiral: false)),
-    by_hand,
-  ) == "6aaa51f7a556eea5"
-  expect fingerprint(
-    List.filled_by(40, seed => invented_with(u32(seed), has_spiral: true)),
-    by_hand,
-  ) == "0db303f82844bb9e"
+  junctions =
+    each(examples.all(), forty_junctions(has_spiral: false), forty_junctions(has_spiral: true))
+  for seed, junction in junctions {
+    expect random_drives(junction, seed, cancel_by_hand)
+      == random_drives(junction, seed, do_nothing)
+  }
 }
 
 test "going around a spiral again is never marked, if she takes each new lane" {
