@@ -120,14 +120,15 @@ must leave:
 ## What's proved
 `stet prove` checks these rules for every junction, with or without spirals. They're about what the
 program works out, and they say nothing of a step that crashes. They take as given where each move
-leads, which marking it breaks and whom it must give way to, and those are only tested.
+leads, which marking it breaks and when you must stop or give way, and those are only tested.
 
 - **Exits are counted exactly.** An exit's number is the count of ways out from your entry up to it,
   and the count of those that you've passed is right on every lap.
 - **Your exit counts as out of reach exactly when it is,** which means that the markings leave you
   no way to it. That holds for this lap, and for all later ones.
 - **Your lane leads where the program says.** The exits listed for it are exactly those that you
-  could take on this lap by keeping to it, and the warning that it has to leave is exact too.
+  could take on this lap by keeping to it. It's said to have to leave at an exit exactly when going
+  ahead would take you off there on this lap.
 - **The review finds the move that lost your exit.** It lists exactly those moves and your faults,
   and each replay stops just before its move. The way that it shows to a lost exit breaks no
   marking, though it ignores traffic.
@@ -156,15 +157,15 @@ still be wrong.
   which lanes have to leave, which marking a move breaks, stop lines, and exactly which cars you give
   way to. src/sketch.tests states them a second time, and the program is compared with it for every
   move from every place, on one to four lanes and on both sides of the road.
-- **The keys and the screens are tested.** That covers the picture, the help, the sidebar's advice,
-  the exits that you're offered, where a replay starts, the earlier change of lane that it names,
-  and the review's `!`. It also covers that nothing moves between keys, and that your drive and its
-  choices come back whatever you press on the first screen.
+- **The keys and the screens are tested.** That covers the picture, the help, the advice on a
+  missed exit, the exits that you're offered, a replay's start and its timer, the earlier change of
+  lane that it names, and the review's `!`. It also covers that nothing moves between keys, and that
+  your drive and its choices come back whatever you press on the first screen.
 - **What everyone sees is tested.** You're judged against every car, and each driver is shown every
   car's true place and signal, including the signal in your sidebar.
 - **The flow of traffic is tested.** A chance to go ahead on your approach comes within 50 turns, a
-  signal gets you a gap on the ring, and traffic clears while you stay off it. So are the exits that
-  drivers make for, how they signal, and that a seed goes on giving the same traffic.
+  signal gets you a gap on the ring, and traffic clears while you stay off it. Tests also cover the
+  exits that drivers make for, how they signal, and that a seed goes on giving the same traffic.
 
 AGENTS.md says where each rule is in the code, and NOTES.md has the finer rules. The code and the
 notes call the learner "she".
