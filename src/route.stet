@@ -127,6 +127,8 @@ pub fn way(junction: Junction, start: Trip, goal: Int) -> List<Trip> {
   while next_move(junction, trip, goal) is some(move) {
     invariant trip == (trips.last() else start) and trip.entry == start.entry
     invariant is_lawful_path(junction, start, trips)
+
+    // With no way from the start, no move is ever made.
     invariant trips.is_empty() or has_way(junction, start, goal)
     invariant trips.is_empty()
       or has_way(junction, trip, goal)
