@@ -219,24 +219,22 @@ fn Scene.maybe_add_driver(edit self, junction: Junction) {
   }
 }
 
-// Whether a car can move on to `next`, which isn't where it is now.
+// Whether a car can move on to `next`, which isn't where it is now. That place has to be free, and
+// if the move joins the ring, so does the way in.
 fn Scene.is_way_clear(self, next: Trip, mover: Mover) -> Bool {
-  not is_in_the_way(@student, next, mover)
-    and not @drivers.any(driver => is_in_the_way(driver.car, next, mover))
+  if not @is_free(next.place()) { return false }
+  if not next.has_just_joined() { return true }
+  not blocks_way_in(@student, next, mover)
+    and not @drivers.any(driver => blocks_way_in(driver.car, next, mover))
 }
 
-// A car is in the way where the move would end. It's also in the way of joining if it's level with
-// the entry in a lane further out, unless it has moved this turn, so that two can join side by
-// side.
-fn is_in_the_way(car: Car, next: Trip, mover: Mover) -> Bool {
-  place = car.trip.place()
-  if place == next.place() { return true }
-
+// Joining a lane crosses all those outside it, level with the entry. A car there doesn't count once
+// it has moved this turn, so that two can join side by side.
+fn blocks_way_in(car: Car, joined: Trip, mover: Mover) -> Bool {
   // She moves first, so on her move `is_moving` is still about the turn before.
   has_moved_this_turn = mover is :driver and car.is_moving
-  next.has_just_joined()
-    and place is :ring(spot, lane)
-    and spot == next.spot()
-    and lane < next.lane
-    and not has_moved_this_turn
+  not has_moved_this_turn
+    and car.trip.place() is :ring(spot, lane)
+    and spot == joined.spot()
+    and lane < joined.lane
 }
