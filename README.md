@@ -138,8 +138,8 @@ leads, which marking it breaks and when you must stop or give way, and those are
   entering traffic goes first.
 - **Other drivers can't read your mind.** Changing only your exit changes neither the traffic nor
   your faults. A driver only chooses a move that has no fault, given the cars that they're shown.
-- **Cars don't collide.** Two are never in the same place, and nobody joins the ring through a
-  standing car. Your move takes you where you asked, unless a car is in the way.
+- **Two cars are never in the same place,** and nobody joins the ring through a standing car. Your
+  move takes you where you asked, unless a car is in the way.
 - **Someone has to give way** when two cars are side by side and their paths would meet. That leaves
   out a move that breaks a marking, and a car that signals to leave and then stays on the ring.
 - **Your signal switches itself off** exactly where this page says, before the other drivers move.
